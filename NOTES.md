@@ -1,0 +1,24 @@
+# Notes
+
+## Open questions
+SPEC.md leaves these open. Each has the answer that the program gives today.
+
+- **Does a range that ends at 12 include 12A?** No. A range holds exactly the numbers that sort
+  between its ends, so 12 and 12A can go to different routes. To take in every suffix, end it at 12Z.
+- **When are two street names the same?** When they differ only in case, spacing, periods, commas,
+  the style of an apostrophe, invisible characters or how an accent is encoded. Abbreviations aren't
+  expanded, since "St" may be Street or Saint. So "Main St" and "Main Street" are two streets, and a
+  file has to keep to one of them.
+- **Does one refused range stop the whole file?** No. The earlier range stays, the later one is left
+  out whole and reported, lookups go on, and the exit code says that something was refused.
+- **What may a suffix be?** One letter from A to Z. 12AB, 12-A and 12½ are refused.
+
+## Rules that must always hold
+1. No address ever belongs to two routes.
+2. A lookup gives the route whose range holds the address, and says "no route" only if none does.
+3. A range is refused as a conflict exactly when it shares an address with one that's already there.
+   So odd and even ranges can span the same block, and a mixed one can clash with either.
+4. A conflict names a range that's really in the way, and an address that both hold.
+5. A refused range changes nothing, and an accepted one is never lost.
+6. 12A is even, and sorts after 12 and before 12B, in lookups and overlaps alike.
+7. No row of a file and no address is dropped without a word.
