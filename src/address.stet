@@ -1,0 +1,41 @@
+// Streets and addresses, and the one rule for when two street names mean the same street.
+import unicode
+import ./house_number { HouseNumber }
+
+pub type Street {
+  pub readonly name: Text,  // The name as it was written, for messages.
+  pub readonly key: Text,   // Two names are the same street if their keys are equal.
+}
+
+// Returns none if nothing is left of the name once spaces and punctuation are set aside.
+pub fn Street.parse(name: Str) -> Street? {
+  key = key_of(name)
+  if key.is_empty() { none } else { Street { name: unicode.trim(name), key } }
+}
+
+fn key_of(name: Str) -> Text {
+  var cleaned = ""
+  for char in name.chars {
+    match char {
+      // These become spaces, since dropping them would turn "10.5 Mile Rd" into "105 Mile Rd".
+      '.' | ',' => cleaned.push(' ')
+      '‘' | '’' => cleaned.push('\'')
+      else => if not unicode.is_default_ignorable(char) { cleaned.push_char(char) }
+    }
+  }
+
+  unicode.name_key(unicode.words(cleaned).join(" "))
+}
+
+pub data Address { number: HouseNumber, street: Street }
+
+Address is Shown {
+  fn text(self) -> Text { "{@number} {@street.name}" }
+}
+
+// Reads a house number and then a street, as in "12A Main St". The number ends at the first space,
+// so "12 A St" is number 12 on A St.
+pub fn Address.parse(text: Str) -> Address? {
+  (number, street) = unicode.split_prefix_where(unicode.trim(text), char => not char.is_space())
+  Address { number: try HouseNumber.parse(number), street: try Street.parse(street) }
+}

@@ -1,0 +1,42 @@
+fn key(name: Str) -> Text { Street.parse(name)?.key else panic("not a street") }
+
+test "case, spacing, punctuation and invisible characters don't make another street" {
+  name = each("MAIN ST", "  main\tst ", "Main St.", "Main, St", "Main\u{a0}St", "Ma\u{200b}in St")
+  expect key(name) == key("Main St")
+}
+
+test "nor does the way that an accent or an apostrophe was typed" {
+  expect key("CAN\u{303}ADA RD") == key("Cañada Rd")
+  expect key("O’Farrell St") == key("O'Farrell St")
+}
+
+test "other names are other streets" {
+  expect key("Main St") != key("Main Street")
+  expect key("Main St") != key("N Main St")
+  expect key("Cañada Rd") != key("Canada Rd")
+  expect key("10.5 Mile Rd") != key("105 Mile Rd")
+}
+
+test "a street needs a name" {
+  expect Street.parse(each("", " ", ". ,", "\u{200b}")) is none
+}
+
+test "a street's key names the same street" (name: Text) {
+  if Street.parse(name) is some(street) { expect key(street.key) == street.key }
+}
+
+test "an address is a number and then a street" {
+  address = Address.parse(" 12a\tMain St. ") else panic("not an address")
+  expect address.number == HouseNumber { whole: 12, suffix: 'A' }
+  expect address.street.key == "main st"
+  expect "{address}" == "12A Main St."
+}
+
+test "a street's name may begin with a letter or a number of its own" {
+  expect Address.parse("12 A St")?.number == HouseNumber { whole: 12 }
+  expect Address.parse("12 5th Ave")?.street.name == "5th Ave"
+}
+
+test "an address needs both parts" {
+  expect Address.parse(each("", "12", "12 .", "Main St", "Main St 12", "12AB Main St")) is none
+}
