@@ -1,4 +1,4 @@
-fn number(text: Str) -> HouseNumber { HouseNumber.parse(text) else panic("not a house number") }
+import ./samples { number }
 
 test "12A is even, and sorts after 12 and before 12B" {
   expect number("12A").side() == :even

@@ -1,0 +1,82 @@
+// A range of house numbers on one street, and the route that serves it.
+import unicode
+import ./address { Street }
+import ./house_number { HouseNumber, Side, lowest_on }
+
+pub type Parity = odd | even | mixed
+
+pub table includes(parity: Parity, side: Side) -> Bool {
+  :mixed | _     => true
+  :odd   | :odd  => true
+  :even  | :even => true
+  _      | _     => false
+}
+
+pub type Range {
+  pub readonly street: Street,
+  pub readonly first: HouseNumber,
+  pub readonly last: HouseNumber,
+  pub readonly parity: Parity,
+  pub readonly route: Text,
+}
+
+Range is Shown {
+  fn text(self) -> Text {
+    "{@first}-{@last} {@parity.name} on {@street.name} (route {@route})"
+  }
+}
+
+pub table InvalidRange | message: Str {
+  backward             | "the first number is after the last"
+  empty                | "no number between its ends has its parity"
+  no_route             | "the route is blank"
+}
+
+// What it means for a range to hold an address. The claims about lookups and those about overlaps
+// are all in these terms. No code calls it, so a slip in the code can't change it.
+pub spec fn Range.holds(self, street_key: Str, number: HouseNumber) -> Bool {
+  has_parity = match @parity {
+    :odd => number.whole % 2 == 1
+    :even => number.whole % 2 == 0
+    :mixed => true
+  }
+
+  @street.key == street_key and @first <= number <= @last and has_parity
+}
+
+// Both ends are included, and needn't have the range's parity: the block from 100 to 199 can be
+// given once as odd and once as even. A range that ends at 12 doesn't hold 12A.
+pub fn Range.new(
+  take street: Street,
+  first: HouseNumber,
+  last: HouseNumber,
+  parity: Parity,
+  route: Str,
+) -> Range fails InvalidRange {
+  claim if succeeds {
+    result.street == old street
+      and result.first == first
+      and result.last == last
+      and result.parity == parity
+      and result.route == route
+  }
+
+  if last < first { fail :backward }
+  if unicode.trim(route).is_empty() { fail :no_route }
+
+  range = Range { street, first, last, parity, route }
+  if range.lowest(:odd) is none and range.lowest(:even) is none { fail :empty }
+  range
+}
+
+// Returns the range's lowest number on one side of the street, or none if it has none there.
+pub fn Range.lowest(self, side: Side) -> HouseNumber? {
+  claim if result is some(lowest) { lowest.side() == side and @holds(@street.key, lowest) }
+  claim every number: HouseNumber {
+    if number.side() == side and @holds(@street.key, number) {
+      result is some(lowest) and lowest <= number
+    }
+  }
+
+  if includes(@parity, side) { lowest_on(side, @first, @last) } else { none }
+}
