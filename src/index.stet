@@ -1,0 +1,159 @@
+// The index of ranges, which finds an address's route and refuses a range that would give an
+// address a second one.
+import sorted
+import ./address { Address }
+import ./house_number { HouseNumber, Side, lowest_on }
+import ./range { Range }
+
+pub type Index {
+  // The ranges that were accepted, in the order that they were added.
+  pub readonly ranges: List<Range>,
+  // Each range's position in `ranges`, under its last number, on each side where it holds a house.
+  by_end: sorted.SortedMap<Place, Size>,
+}
+  // No address is in two ranges, and so none belongs to two routes.
+  claim every i in 0..@ranges.size {
+    every j in 0..@ranges.size { i == j or not overlap(@ranges[i], @ranges[j]) }
+  }
+  // `by_end` has every range, and nothing else.
+  claim @by_end.is_valid()
+  claim every position, range in @ranges {
+    every side: Side {
+      if range.lowest(side) is not none { @by_end.get(end_of(range, side)) == position }
+    }
+  }
+  claim every entry in @by_end.entries() {
+    entry.value < @ranges.size
+      and entry.key == end_of(@ranges[entry.value], entry.key.side())
+      and @ranges[entry.value].lowest(entry.key.side()) is not none
+  }
+
+// Why a range was refused: it shares `address` with `existing`, which is at `position` in `ranges`.
+pub data Conflict { address: Address, existing: Range, position: Size }
+
+Conflict is Shown {
+  fn text(self) -> Text { "{@address} is already in {@existing}" }
+}
+
+// The order of the fields keeps each side of a street together, with its houses in order.
+data Place { street_key: Text, is_even: Bool, number: HouseNumber }
+
+Place is Ordered
+
+// A house that's in the range at `position`.
+data Held { number: HouseNumber, position: Size }
+
+pub spec fn overlap(a: Range, b: Range) -> Bool {
+  any number: HouseNumber {
+    a.holds(a.street.key, number) and b.holds(a.street.key, number)
+  }
+}
+
+pub fn Index.new() -> Index {
+  claim result.ranges.is_empty()
+
+  Index { ranges: [], by_end: sorted.SortedMap.new() }
+}
+
+// Returns the route that serves an address, or none if no range holds it.
+pub fn Index.route_for(self, address: Address) -> Str? {
+  claim every range in @ranges {
+    if range.holds(address.street.key, address.number) { result == range.route }
+  }
+
+  claim if result is not none {
+    any range in @ranges { range.holds(address.street.key, address.number) }
+  }
+
+  held = try @lowest_held(address.street.key, address.number, address.number)
+  @ranges[held.position].route
+}
+
+// Adds a range, unless it shares an address with one that's already here, even on the same route.
+// The conflict names the lowest such address.
+pub fn Index.add(edit self, take range: Range) fails Conflict {
+  claim fails == any existing in old @ranges { overlap(old range, existing) }
+  claim if succeeds { @ranges == old @ranges + [old range] } else { identical(self, old self) }
+
+  if @conflict_with(range) is some(conflict) { fail conflict }
+
+  position = @ranges.size
+  if range.lowest(:odd) is not none { _ = @by_end.put(end_of(range, :odd), position) }
+  if range.lowest(:even) is not none { _ = @by_end.put(end_of(range, :even), position) }
+  @ranges.push(range)
+}
+
+// Returns the conflict that `add` would refuse this range with, or none if it would accept it.
+pub fn Index.conflict_with(self, range: Range) -> Conflict? {
+  // Both ranges hold the address that's named.
+  claim if result is some(conflict) {
+    conflict.position < @ranges.size
+      and conflict.existing == @ranges[conflict.position]
+      and conflict.address.street == range.street
+      and range.holds(range.street.key, conflict.address.number)
+      and conflict.existing.holds(range.street.key, conflict.address.number)
+  }
+
+  // No shared address is missed, and none is lower.
+  claim every existing in @ranges {
+    every number: HouseNumber {
+      if range.holds(range.street.key, number) and existing.holds(range.street.key, number) {
+        result is some(conflict) and conflict.address.number <= number
+      }
+    }
+  }
+
+  held = try lower(@lowest_shared(range, :odd), @lowest_shared(range, :even))
+  Conflict {
+    address: Address { number: held.number, street: range.street },
+    existing: @ranges[held.position],
+    position: held.position,
+  }
+}
+
+fn Index.lowest_shared(self, range: Range, side: Side) -> Held? {
+  @lowest_held(range.street.key, try range.lowest(side), range.last)
+}
+
+// Returns the lowest house from `first` to `last`, on the side of `first`, that's in any range.
+// Lookups and overlaps both use this search, so they can't disagree.
+fn Index.lowest_held(self, street_key: Str, first: HouseNumber, last: HouseNumber) -> Held? {
+  claim if result is some(held) {
+    held.position < @ranges.size
+      and @ranges[held.position].holds(street_key, held.number)
+      and held.number.side() == first.side()
+      and first <= held.number <= last
+  }
+
+  claim every range in @ranges {
+    every number: HouseNumber {
+      if range.holds(street_key, number)
+          and number.side() == first.side()
+          and first <= number <= last {
+        result is some(held) and held.number <= number
+      }
+    }
+  }
+
+  // The ranges on one side are disjoint, so only the next one to end can hold the lowest house.
+  side = first.side()
+  start = Place { street_key, is_even: side is :even, number: first }
+  entry = try @by_end.iter().at_least(start).first()
+  if entry.key.street_key != street_key or entry.key.side() != side { return none }
+
+  next = @ranges[entry.value]
+  number = try lowest_on(side, max(first, next.first), min(last, next.last))
+  Held { number, position: entry.value }
+}
+
+fn lower(a: Held?, b: Held?) -> Held? {
+  if a is some(left) and b is some(right) and right.number < left.number { b } else { a else b }
+}
+
+fn end_of(range: Range, side: Side) -> Place {
+  Place { street_key: range.street.key, is_even: side is :even, number: range.last }
+}
+
+fn Place.side(self) -> Side {
+  if @is_even { :even } else { :odd }
+}
