@@ -54,6 +54,10 @@ pub fn Range.new(
   route: Str,
 ) -> Range fails InvalidRange {
   claim if succeeds {
+    any number: HouseNumber { result.holds(result.street.key, number) }
+  }
+
+  claim if succeeds {
     result.street == old street
       and result.first == first
       and result.last == last
