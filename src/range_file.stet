@@ -1,0 +1,118 @@
+// Reads a CSV file of ranges into an index. A bad row is refused by itself, and the rest still
+// load.
+import csv
+import unicode
+import ./address { Street }
+import ./house_number { HouseNumber }
+import ./index { Conflict, Index }
+import ./range { InvalidRange, Parity, Range }
+
+pub data Loaded { index: Index, refused: List<Refusal> }
+pub data Refusal { line: Size, reason: Reason }
+
+pub type Reason =
+  | wrong_cell_count(found: Size, expected: Size)
+  | no_street
+  | bad_number(Text)
+  | bad_parity(Text)
+  | invalid(InvalidRange)
+  | conflict(Conflict, existing_line: Size)
+
+Refusal is Shown {
+  fn text(self) -> Text {
+    why = match @reason {
+      :wrong_cell_count(found, expected) => "expected {expected} cells, but found {found}"
+      :no_street => "the street is blank"
+      :bad_number(cell) => "\"{cell}\" isn't a house number such as 12 or 12A"
+      :bad_parity(cell) => "\"{cell}\" isn't odd, even or mixed"
+      :invalid(problem) => "{problem.message}"
+      :conflict(conflict, existing_line) => "{conflict}, from line {existing_line}"
+    }
+
+    "line {@line} is refused: {why}"
+  }
+}
+
+// Why none of a file can be used. After broken quoting, there's no telling where its rows end.
+pub type BadFile = not_csv(csv.ParseError) | missing_column(Text) | repeated_column(Text)
+
+BadFile is Shown {
+  fn text(self) -> Text {
+    match self {
+      :not_csv(error) => "line {error.line}: {error.kind.message()}"
+      :missing_column(name) => "the first row has no column named {name}"
+      :repeated_column(name) => "the first row has more than one column named {name}"
+    }
+  }
+}
+
+// The first row names the columns street, first, last, parity and route, in any order. Of two rows
+// that conflict, the earlier one stays.
+pub fn load(text: Str) -> Loaded fails BadFile {
+  var reader = csv.reader(text, ',')
+  columns = Columns.of_header(if next_row(edit reader) { reader.row } else { [] })
+
+  var index = Index.new(), refused = List<Refusal>()
+  var lines = List<Size>()  // The line that each of the index's ranges came from.
+  while next_row(edit reader) {
+    range = columns.read_range(reader.row) catch reason {
+      refused.push(Refusal { line: reader.line, reason })
+      continue
+    }
+
+    index.add(range) catch conflict {
+      existing_line = lines[conflict.position]
+      refused.push(Refusal { line: reader.line, reason: :conflict(conflict, existing_line) })
+      continue
+    }
+
+    lines.push(reader.line)
+  }
+
+  Loaded { index, refused }
+}
+
+// Skips rows whose cells are all blank, since spreadsheets export those.
+fn next_row(edit reader: csv.Reader) -> Bool fails BadFile {
+  loop {
+    has_row = reader.next() catch error { fail BadFile.not_csv(error) }
+    if not has_row { return false }
+    if reader.row.any(cell => not cell.is_blank()) { return true }
+  }
+}
+
+// Where each field is in a row, and how many cells a row has.
+type Columns { street: Size, first: Size, last: Size, parity: Size, route: Size, count: Size }
+
+fn Columns.of_header(header: [Text]) -> Columns fails BadFile {
+  names = header.map(cell => unicode.name_key(cell))
+  Columns {
+    street: find_column(names, "street"),
+    first: find_column(names, "first"),
+    last: find_column(names, "last"),
+    parity: find_column(names, "parity"),
+    route: find_column(names, "route"),
+    count: names.size,
+  }
+}
+
+fn find_column(names: [Text], name: Str) -> Size fails BadFile {
+  if names.count(other => other == name) > 1 { fail :repeated_column(name) }
+  names.find_where(other => other == name) else fail :missing_column(name)
+}
+
+fn Columns.read_range(self, row: [Text]) -> Range fails Reason {
+  if row.size != @count { fail :wrong_cell_count(row.size, @count) }
+
+  street = Street.parse(row[@street]) else fail :no_street
+  first = read_number(row[@first])
+  last = read_number(row[@last])
+  parity = Parity.from_name(unicode.name_key(row[@parity])) else fail :bad_parity(row[@parity])
+  Range.new(street, first, last, parity, unicode.trim(row[@route])) catch problem {
+    fail Reason.invalid(problem)
+  }
+}
+
+fn read_number(cell: Str) -> HouseNumber fails Reason {
+  HouseNumber.parse(unicode.trim(cell)) else fail :bad_number(cell)
+}

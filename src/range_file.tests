@@ -1,0 +1,75 @@
+import ./samples { at, span }
+
+const header = "street,first,last,parity,route\n"
+
+fn refusals(rows: Str) -> List<Text> { load(header + rows).refused.map(refusal => "{refusal}") }
+
+test "each row becomes a range" {
+  loaded = load(header + "Main St,1,99,odd,C1\nElm St,2a,12B,mixed,C2")
+  expect loaded.refused.is_empty()
+  expect loaded.index.ranges
+    == [span("1", "99", :odd, "C1"), span("2A", "12B", :mixed, "C2", on: "Elm St")]
+}
+
+test "a spreadsheet's export loads, with its columns in any order" {
+  loaded = load(
+    "\u{feff}Route,Note,Parity, Last,First,Street\r\n,,,,,\r\n C1 ,,EVEN, 8 ,2,\"King, Jr Way\"\r\n"
+  )
+  expect loaded.refused.is_empty()
+  expect loaded.index.ranges == [span("2", "8", :even, "C1", on: "King, Jr Way")]
+}
+
+test "a conflict names both lines, and the rows after it still load" {
+  rows = "Main St,x,9,odd,C0\n\nMain St,1,9,odd,C1\nmain st,8,20,mixed,C2\nMain St,10,20,even,C3\n"
+  expect refusals(rows) == [
+    "line 2 is refused: \"x\" isn't a house number such as 12 or 12A",
+    "line 5 is refused: 9 main st is already in 1-9 odd on Main St (route C1), from line 4",
+  ]
+
+  index = load(header + rows).index
+  expect index.route_for(at("9 Main St")) == "C1"
+  expect index.route_for(at("11 Main St")) is none
+  expect index.route_for(at("12 Main St")) == "C3"
+}
+
+test "each kind of bad row has its reason" {
+  (row, why) = each(
+    ("Main St,1,9,odd", "expected 5 cells, but found 4"),
+    ("Main St,1,9,odd,C1,C2", "expected 5 cells, but found 6"),
+    (" ,1,9,odd,C1", "the street is blank"),
+    ("Main St,1,-9,odd,C1", "\"-9\" isn't a house number such as 12 or 12A"),
+    ("Main St,1,9,both,C1", "\"both\" isn't odd, even or mixed"),
+    ("Main St,9,1,odd,C1", "the first number is after the last"),
+    ("Main St,2,2,odd,C1", "no number between its ends has its parity"),
+    ("Main St,1,9,odd,", "the route is blank"),
+  )
+  expect refusals(row) == ["line 2 is refused: {why}"]
+}
+
+test "a file without its columns, or with broken quoting, is refused whole" {
+  expect load(each("", "Main St,1,9,odd,C1\n")) fails :missing_column("street")
+  expect load("street,first,last,parity\n") fails :missing_column("route")
+  expect load("street,first,last,parity,route,Route\n") fails :repeated_column("route")
+  expect load(header + "\"Main St,1,9,odd,C1\nElm St,1,9,odd,C2\n") fails :not_csv(_)
+}
+
+type Digit = Int where 0 <= it <= 9
+
+test "every row is either accepted or reported" (rows: List<(Digit, Digit, Parity, Bool)>) {
+  var text = copy header
+  for (first, last, parity, has_route) in rows {
+    text.add("Main St,{first},{last},{parity.name},{if has_route { "C1" } else { "" }}\n")
+  }
+
+  loaded = load(text)
+  expect loaded.index.ranges.size + loaded.refused.size == rows.size
+}
+
+test "a damaged file loads or is refused, and never panics" (position: u16, new_byte: u8?) {
+  var bytes =
+    concat([header, "Main St,1,9A,odd,C1\n\"Elm, St\",2,8,mixed,C2\nMain St,9,9,odd,C3\n"])
+  at_byte = Int(position) % bytes.size
+  if new_byte is some(byte) { bytes[at_byte] = byte } else { bytes.truncate(at_byte) }
+  loaded = load(bytes.utf8_lossy()) catch _ { return }
+  expect loaded.index.ranges.size <= 3
+}
