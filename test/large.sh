@@ -1,0 +1,24 @@
+#!/bin/sh
+# Loads many ranges and looks up an address in each, first across many streets and then on one.
+# The ranges come in descending order, which is the worst for a sorted structure.
+set -eu
+
+check() {
+  awk -v streets="$1" -v blocks="$2" 'BEGIN {
+    print "street,first,last,parity,route" > "ranges.csv"
+    for (s = streets; s > 0; s--) for (b = blocks; b > 0; b--) {
+      printf "Road %d,%d00,%d49,odd,O%d-%d\n", s, b, b, s, b > "ranges.csv"
+      printf "Road %d,%d00,%d49,even,E%d-%d\n", s, b, b, s, b > "ranges.csv"
+      printf "%d49 road %d\n%d12A road %d\n%d50 road %d\n", b, s, b, s, b, s > "addresses"
+      printf "%d49 road %d: route O%d-%d\n", b, s, s, b > "expected"
+      printf "%d12A road %d: route E%d-%d\n", b, s, s, b > "expected"
+      printf "%d50 road %d: no route\n", b, s > "expected"
+    }
+  }'
+
+  "$PROGRAM" ranges.csv < addresses > out
+  cmp expected out
+}
+
+check 25000 20
+check 1 500000
