@@ -22,3 +22,18 @@ SPEC.md leaves these open. Each has the answer that the program gives today.
 5. A refused range changes nothing, and an accepted one is never lost.
 6. 12A is even, and sorts after 12 and before 12B, in lookups and overlaps alike.
 7. No row of a file and no address is dropped without a word.
+
+## Other rules
+- A range's ends needn't have its parity, so 100 to 199 can be given as odd and again as even.
+- A range is refused if it's backward, holds no address (odd from 12 to 12), or has a blank route.
+- An overlap is refused even if both ranges have the same route.
+- 0 is a house number, and is even. Leading zeros and a suffix's case don't count. A number has to
+  fit in a signed 64-bit integer.
+- An address's number ends at the first space, so "12 A St" is number 12 on A St. All the rest is the
+  street, so "12 Main St Apt 3" finds no route.
+- A file is UTF-8 CSV. Its first row names the columns, in any order and case, and other columns are
+  ignored. A missing or repeated column, or broken quoting, refuses the whole file.
+- Blank rows in a file and blank lines on standard input are skipped. Those are the only exceptions
+  to rule 7.
+- Text that isn't an address gets a line that says so on standard output, in its turn.
+- In an answer, a tab in the address prints as a space, and other control characters as U+FFFD.
