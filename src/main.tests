@@ -83,3 +83,86 @@ test "a reader that goes away ends the tool with 141" with scenarios {
     expect process.wait_for_exit(1m) == 141
   })
 }
+
+// Runs the command on a file that has these rows under the usual header.
+fn run_on(rows: [Str], addresses: Str = "", input: Str = "") -> CommandResult {
+  write_file("r.csv", "street,first,last,parity,route\n{rows.join("\n")}\n")
+  run_command("r.csv {addresses}", input: input)
+}
+
+test "a house has one route, however its street's initials are written" with scenarios {
+  with_tool(() => {
+    expect run_on(
+      ["NW 5th Ave,1,99,odd,C1", "N.W. 5th Ave,51,149,odd,C2"],
+      "'51 NW 5th Ave' '51 N.W. 5th Ave' '7 N.W. 5th Ave' '101 N.W. 5th Ave'",
+    )
+      == CommandResult {
+        exit_code: 1,
+        stdout: "51 NW 5th Ave: route C1\n51 N.W. 5th Ave: route C1\n7 N.W. 5th Ave: route C1\n101 N.W. 5th Ave: no route\n",
+        stderr: "routes: r.csv: line 3 is refused: 51 N.W. 5th Ave is already in 1-99 odd on NW 5th Ave (route C1), from line 2\n",
+      }
+  })
+}
+
+test "initials match with periods, spaces or neither, but only in order" with scenarios {
+  with_tool(() => {
+    expect run_on(
+      ["M.L. King Dr,1,99,odd,C1", "ML King Dr,2,98,even,C2"],
+      input: "3 ML King Dr\n3 m l king dr\n4 M. L. King Dr.\n4A M.L King Dr\n4 L.M. King Dr\n",
+    )
+      == CommandResult {
+        stdout: "3 ML King Dr: route C1\n3 m l king dr: route C1\n4 M. L. King Dr.: route C2\n4A M.L King Dr: route C2\n4 L.M. King Dr: no route\n",
+      }
+  })
+}
+
+test "initials may end a name, and be more than two" with scenarios {
+  with_tool(() => {
+    expect run_on(
+      ["K St NE,100,198,even,C1", "K St N.W.,100,198,even,C2", "JFK Blvd,1,9,mixed,C3"],
+      "'100 K St., N.E.' '100 K St NW' '100 K St N' '5 J.F.K. Blvd'",
+    )
+      == CommandResult {
+        stdout: "100 K St., N.E.: route C1\n100 K St NW: route C2\n100 K St N: no route\n5 J.F.K. Blvd: route C3\n",
+      }
+  })
+}
+
+test "digits and longer words aren't joined" with scenarios {
+  with_tool(() => {
+    expect run_on(
+      [
+        "N Ash St,1,9,odd,C1",
+        "Nash St,1,9,odd,C2",
+        "10.5 Mile Rd,1,9,odd,C3",
+        "105 Mile Rd,1,9,odd,C4",
+        "St Paul St,1,9,odd,C5",
+      ],
+      "'1 N. Ash St' '1 Nash St' '1 10.5 Mile Rd' '1 105 Mile Rd' '1 1.0.5 Mile Rd' '1 St.Paul St'",
+    )
+      == CommandResult {
+        stdout: "1 N. Ash St: route C1\n1 Nash St: route C2\n1 10.5 Mile Rd: route C3\n1 105 Mile Rd: route C4\n1 1.0.5 Mile Rd: no route\n1 St.Paul St: route C5\n",
+      }
+  })
+}
+
+test "a house number's suffix isn't one of the street's initials" with scenarios {
+  with_tool(() => {
+    expect run_on(["B St,2,20,even,C1", "AB St,2,20,even,C2"], "'12A B St' '12 A B St' '12 B St'")
+      == CommandResult { stdout: "12A B St: route C1\n12 A B St: route C2\n12 B St: route C1\n" }
+  })
+}
+
+test "initials take in a letter beside them, and are shown as written" with scenarios {
+  with_tool(() => {
+    expect run_on(
+      ["NW A St,1,9,odd,C1", "U.S. Hwy 1 S.E.,2,12A,even,C2", "US Hwy 1 SE,12,20,mixed,C3"],
+      "'1 NW A St' '1 N.W. A St' '12A US Hwy 1 SE' '13 US Hwy 1 SE'",
+    )
+      == CommandResult {
+        exit_code: 1,
+        stdout: "1 NW A St: route C1\n1 N.W. A St: no route\n12A US Hwy 1 SE: route C2\n13 US Hwy 1 SE: no route\n",
+        stderr: "routes: r.csv: line 4 is refused: 12 US Hwy 1 SE is already in 2-12A even on U.S. Hwy 1 S.E. (route C2), from line 3\n",
+      }
+  })
+}
