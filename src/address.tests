@@ -10,11 +10,17 @@ test "nor does the way that an accent or an apostrophe was typed" {
   expect key("O’Farrell St") == key("O'Farrell St")
 }
 
+test "a character that matches a letter from A to Z is an initial too" {
+  expect key("\u{212a}.\u{17f}. Ave") == key("KS Ave")  // The Kelvin sign and the long s.
+}
+
 test "other names are other streets" {
   expect key("Main St") != key("Main Street")
   expect key("Main St") != key("N Main St")
   expect key("Cañada Rd") != key("Canada Rd")
   expect key("10.5 Mile Rd") != key("105 Mile Rd")
+  expect key("J.FK Blvd") != key("JFK Blvd")
+  expect key("N E\u{301} St") != key("NÉ St")
 }
 
 test "a street needs a name" {

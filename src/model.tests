@@ -4,10 +4,12 @@ import ./index { Index }
 import ./range { Parity }
 import ./samples { at, span }
 
-table Road      | written: Str | street: Int {
-  main_st       | "Main St"    | 1
-  main_st_loud  | "MAIN  ST."  | 1
-  main_st_north | "Main St N"  | 2
+table Road      | written: Str   | street: Int {
+  main_st       | "Main St"      | 1
+  main_st_loud  | "MAIN  ST."    | 1
+  main_st_north | "Main St N"    | 2
+  main_st_nw    | "Main St NW"   | 3
+  main_st_n_w   | "Main St N.W." | 3
 }
 
 const suffixes: List<Text> = ["", "A", "B"]

@@ -1,0 +1,59 @@
+// Draws a street's words, writes them in any of the ways that people do, and expects the same words
+// to be read back. So one street is never taken for two, nor two for one.
+import unicode
+import ./samples { at }
+
+// `letters` is empty unless the word is made of the letters A to Z, and could be initials.
+table Word   | plain: Str | letters: Str {
+  a          | "a"        | "a"
+  s          | "s"        | "s"
+  z          | "z"        | "z"
+  nw         | "nw"       | "n w"
+  jfk        | "jfk"      | "j f k"
+  ash        | "ash"      | "a s h"
+  digit      | "5"        | ""
+  number     | "10"       | ""
+  ordinal    | "5th"      | ""
+  ampersand  | "&"        | ""
+  hyphenated | "n-w"      | ""
+  accented   | "é"        | ""
+  greek      | "ω"        | ""
+}
+
+table Gap   | written: Str {
+  space     | " "
+  period    | "."
+  comma     | ","
+  both      | ". "
+  wide      | " \t "
+  no_break  | "\u{a0}"
+  invisible | "\u{200b}.\u{200b}"
+}
+
+data Spelling { word: Word, is_letter_by_letter: Bool, is_upper: Bool, gap: Gap }
+
+fn Spelling.is_single_letters(self) -> Bool {
+  not @word.letters.is_empty() and (@is_letter_by_letter or @word.letters == @word.plain)
+}
+
+fn Spelling.written(self) -> Text {
+  var text: Text = @word.plain
+  if @is_single_letters() { text = @word.letters.replace(" ", @gap.written) }
+  if @is_upper { text = unicode.upper(text) }
+  text + @gap.written
+}
+
+test "a street is read as the words that were meant" (first: Spelling, rest: List<Spelling>) {
+  var written = first.written(), meant: Text = first.word.plain, previous = first
+  for next in rest {
+    // This is the rule's limit: nothing shows where one word's letters end and the next's begin.
+    if not (previous.is_single_letters() and next.is_single_letters()) { meant.add(" ") }
+    meant.add(next.word.plain)
+    written.add(next.written())
+    previous = next
+  }
+
+  expect at("12 {written}").street.key == meant
+  expect at("12A {written}").street.key == meant
+  expect at("12 {written}").street.name == unicode.trim(written)
+}
