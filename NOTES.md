@@ -5,10 +5,10 @@ SPEC.md leaves these open. Each has the answer that the program gives today.
 
 - **Does a range that ends at 12 include 12A?** No. A range holds exactly the numbers that sort
   between its ends, so 12 and 12A can go to different routes. To take in every suffix, end it at 12Z.
-- **When are two street names the same?** When they differ only in case, spacing, periods, commas,
-  the style of an apostrophe, invisible characters or how an accent is encoded. Abbreviations aren't
-  expanded, since "St" may be Street or Saint. So "Main St" and "Main Street" are two streets, and a
-  file has to keep to one of them.
+- **When are two street names the same?** When they have the same words, by the owner's rule in
+  README.md, apart from case, the style of an apostrophe, invisible characters or how an accent is
+  encoded. Abbreviations aren't expanded, since "St" may be Street or Saint. So "Main St" and
+  "Main Street" are two streets, and a file has to keep to one of them.
 - **Does one refused range stop the whole file?** No. The earlier range stays, the later one is left
   out whole and reported, lookups go on, and the exit code says that something was refused.
 - **What may a suffix be?** One letter from A to Z. 12AB, 12-A and 12½ are refused.
@@ -22,6 +22,8 @@ SPEC.md leaves these open. Each has the answer that the program gives today.
 5. A refused range changes nothing, and an accepted one is never lost.
 6. 12A is even, and sorts after 12 and before 12B, in lookups and overlaps alike.
 7. No row of a file and no address is dropped without a word.
+8. Initials name the same street with or without periods or spaces between them, in lookups and
+   overlaps alike, up to the limit in README.md. No other words are joined.
 
 ## Other rules
 - A range's ends needn't have its parity, so 100 to 199 can be given as odd and again as even.
@@ -31,6 +33,8 @@ SPEC.md leaves these open. Each has the answer that the program gives today.
   fit in a signed 64-bit integer.
 - An address's number ends at the first space, so "12 A St" is number 12 on A St. All the rest is the
   street, so "12 Main St Apt 3" finds no route.
+- A character that differs from one of A to Z only in case, such as the Kelvin sign, can be an
+  initial. An accented letter can't. Nor can part of a longer word, so "J.FK" isn't "JFK".
 - A file is UTF-8 CSV. Its first row names the columns, in any order and case, and other columns are
   ignored. A missing or repeated column, or broken quoting, refuses the whole file.
 - Blank rows in a file and blank lines on standard input are skipped. Those are the only exceptions

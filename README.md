@@ -33,8 +33,16 @@ was refused, and with 2 if the command line or the file can't be used.
 - A house number is digits and at most one letter. 12A is even, and sorts after 12 and before 12B.
 - A range includes both ends and nothing past them. So **one that ends at 12 leaves out 12A**, and one
   that ends at 12Z takes in every suffix.
-- Street names match whatever their case, spacing, periods and commas. **Abbreviations aren't
-  expanded**, so "Main St" and "Main Street" are different streets.
+- Spaces, periods and commas part a street's name into words, and two names match if they have the
+  same words, in any case. So "St.Paul St" is "ST PAUL ST.", but isn't "StPaul St".
+- Two or more words in a row that are each a single letter, A to Z, count as one word, anywhere in the
+  name. So "N.W.", "N. W.", "N W" and "NW" are the same, and "K St N.E." is "K St NE".
+- Nothing else is joined. "N Ash St" isn't "Nash St", "10.5 Mile Rd" isn't "105 Mile Rd", and a house
+  number's suffix is no part of the street. Answers and conflicts show names as they were written.
+- The rule has a limit: **initials that are written apart take in a single letter beside them.**
+  "N.W. A St" reads as "NWA St", so it isn't "NW A St". Those are two streets, and an overlap between
+  them isn't caught.
+- **Abbreviations aren't expanded**, so "Main St" and "Main Street" are different streets.
 
 NOTES.md has the reasons, and the finer points.
 
@@ -63,7 +71,7 @@ have the same key, and working out a name's key is only tested.
   the next.
 
 Only tested: matching street names, reading numbers, addresses and CSV, refusing a backward or empty
-range while accepting the rest, line numbers, and all that the command prints. The index is also
-compared with a model that lists every house, and the built command is run on a million ranges, which
-takes a few seconds and about 260 MB. List positions and arithmetic that aren't proved safe are checked
-at run time.
+range while accepting the rest, line numbers, and all that the command prints. Street names, with
+their initials, are also tried in generated spellings. The index is compared with a model that lists
+every house, and the built command is run on a million ranges, which takes a few seconds and about
+260 MB. List positions and arithmetic that aren't proved safe are checked at run time.

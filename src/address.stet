@@ -24,8 +24,22 @@ fn key_of(name: Str) -> Text {
     }
   }
 
-  unicode.name_key(unicode.words(cleaned).join(" "))
+  // Case is folded first, so that whatever matches a letter, as the Kelvin sign does K, joins too.
+  join_words(unicode.words(unicode.name_key(cleaned)))
 }
+
+// Puts a space between words, except that single letters in a row make one word: "n w" is "nw".
+fn join_words(words: [Str]) -> Text {
+  var joined = ""
+  for i, word in words {
+    if i > 0 and not (is_initial(words[i - 1]) and is_initial(word)) { joined.push(' ') }
+    joined.add(word)
+  }
+
+  joined
+}
+
+fn is_initial(word: Str) -> Bool { word.size == 1 and word[0].is_letter() }
 
 pub data Address { number: HouseNumber, street: Street }
 
