@@ -60,6 +60,8 @@ NOTES.md has the reasons, and the finer points.
 ## What's proved, and what's tested
 These are proved for every index, range and address. There, "the same street" means that two names
 have the same key, and working out a name's key is only tested.
+- A range can be made exactly when it holds an address and its route isn't blank, and a refusal's
+  reason is true.
 - No address is in two of an index's ranges.
 - A lookup returns the route of the range that holds the address, and none only if no range does.
 - The index refuses a range exactly when it shares an address with one that's there. An odd range
@@ -70,8 +72,8 @@ have the same key, and working out a name's key is only tested.
 - A suffixed number is on its plain number's side, and sorts by its letter between that number and
   the next.
 
-Only tested: matching street names, reading numbers, addresses and CSV, refusing a backward or empty
-range while accepting the rest, line numbers, and all that the command prints. Street names, with
+Only tested: matching street names, reading numbers, addresses and CSV,
+line numbers, and all that the command prints. Street names, with
 their initials, are also tried in generated spellings. The index is compared with a model that lists
 every house, and the built command is run on a million ranges, which takes a few seconds and about
 260 MB. List positions and arithmetic that aren't proved safe are checked at run time.

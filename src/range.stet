@@ -1,5 +1,4 @@
 // A range of house numbers on one street, and the route that serves it.
-import unicode
 import ./address { Street }
 import ./house_number { HouseNumber, Side, lowest_on }
 
@@ -35,13 +34,22 @@ pub table InvalidRange | message: Str {
 // What it means for a range to hold an address. The claims about lookups and those about overlaps
 // are all in these terms. No code calls it, so a slip in the code can't change it.
 pub spec fn Range.holds(self, street_key: Str, number: HouseNumber) -> Bool {
-  has_parity = match @parity {
+  @street.key == street_key and spans(@first, @last, @parity, number)
+}
+
+pub spec fn spans(
+  first: HouseNumber,
+  last: HouseNumber,
+  parity: Parity,
+  number: HouseNumber,
+) -> Bool {
+  has_parity = match parity {
     :odd => number.whole % 2 == 1
     :even => number.whole % 2 == 0
     :mixed => true
   }
 
-  @street.key == street_key and @first <= number <= @last and has_parity
+  first <= number <= last and has_parity
 }
 
 // Both ends are included, and needn't have the range's parity: the block from 100 to 199 can be
@@ -53,6 +61,15 @@ pub fn Range.new(
   parity: Parity,
   route: Str,
 ) -> Range fails InvalidRange {
+  spec has_house = any number: HouseNumber { spans(first, last, parity, number) }
+  spec has_route = any char in route.chars { not char.is_space() }
+
+  // Every valid range is accepted, and a refusal gives a reason that's true.
+  claim succeeds == (has_house and has_route)
+  claim if fails :backward { last < first }
+  claim if fails :empty { first <= last and not has_house }
+  claim if fails :no_route { not has_route }
+
   claim if succeeds {
     any number: HouseNumber { result.holds(result.street.key, number) }
   }
@@ -66,7 +83,7 @@ pub fn Range.new(
   }
 
   if last < first { fail :backward }
-  if unicode.trim(route).is_empty() { fail :no_route }
+  if route.chars.all(char => char.is_space()) { fail :no_route }
 
   range = Range { street, first, last, parity, route }
   if range.lowest(:odd) is none and range.lowest(:even) is none { fail :empty }
