@@ -69,10 +69,12 @@ have the same key, and working out a name's key is only tested.
 - A conflict names the lowest shared address, and the existing range that holds it.
 - A refused range changes nothing. An accepted one's addresses all get its route, and no addition
   changes the route of an address that had one.
-- A suffixed number is on its plain number's side, and sorts by its letter between that number and
-  the next.
+- A house number is read exactly when it's digits that fit in 64 bits and at most one letter, it gets
+  their value, and a printed one reads back the same.
+- Houses sort by their number. A suffixed one is on its plain number's side, and sorts by its letter
+  between that number and the next.
 
-Only tested: matching street names, reading numbers, addresses and CSV,
+Only tested: matching street names, reading addresses and CSV,
 line numbers, and all that the command prints. Street names, with
 their initials, are also tried in generated spellings. The index is compared with a model that lists
 every house, and the built command is run on a million ranges, which takes a few seconds and about

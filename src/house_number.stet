@@ -21,6 +21,18 @@ HouseNumber is Shown {
 
 // Reads digits and at most one letter, in either case. Returns none for anything else.
 pub fn HouseNumber.parse(text: Str) -> HouseNumber? {
+  spec has_letter = text.size > 0 and text[text.size - 1] is 'A'..='Z' | 'a'..='z'
+  spec digits = if has_letter { text.bytes[..text.size - 1] } else { text.bytes }
+
+  claim (result is not none)
+    == (digits.size > 0
+      and every digit in digits { '0' <= digit <= '9' }
+      and value_of_digits(digits, 10) <= Int.max_value())
+  claim if result is some(number) {
+    number.whole == value_of_digits(digits, 10)
+      and number.suffix == if has_letter { text[text.size - 1].upper_ascii() } else { no_suffix }
+  }
+
   ending = try text.bytes.last()
   if not ending.is_letter() { return HouseNumber { whole: try text.parse_digits(10) } }
 
@@ -60,4 +72,16 @@ pub proof fn suffixes_follow_their_number(whole: Whole, a: Suffix, b: Suffix, hi
 
   claim earlier.side() == plain.side() and later.side() == plain.side()
   claim plain < earlier < later < higher
+}
+
+// Houses sort by their number and not by its digits, so 9Z comes before 10, and a suffix only
+// breaks a tie. Every claim about a range rests on this order.
+pub proof fn houses_sort_by_number_then_suffix(a: HouseNumber, b: HouseNumber) {
+  claim (a < b) == (a.whole < b.whole or (a.whole == b.whole and a.suffix < b.suffix))
+  claim (a <= b) == (a < b or a == b)
+}
+
+// A number that's printed in a conflict can be looked up, and is the same house.
+pub proof fn a_printed_number_reads_back(number: HouseNumber) {
+  claim HouseNumber.parse("{number}") == number
 }

@@ -74,6 +74,7 @@ pub fn Index.route_for(self, address: Address) -> Str? {
 pub fn Index.add(edit self, take range: Range) fails Conflict {
   claim fails == any existing in old @ranges { overlap(old range, existing) }
   claim if succeeds { @ranges == old @ranges + [old range] } else { identical(self, old self) }
+  claim if fails conflict { (old self).conflict_with(old range) == conflict }
 
   if @conflict_with(range) is some(conflict) { fail conflict }
 
