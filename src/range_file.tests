@@ -53,6 +53,17 @@ test "a file without its columns, or with broken quoting, is refused whole" {
   expect load(header + "\"Main St,1,9,odd,C1\nElm St,1,9,odd,C2\n") fails :not_csv(_)
 }
 
+fn complaint(text: Str) -> Text {
+  _ = load(text) catch problem { return "{problem}" }
+  "none"
+}
+
+test "a file that's refused whole says where its fault is" {
+  expect complaint("street,first,last,parity,route,ROUTE\n")
+    == "the first row has more than one column named route"
+  expect complaint(header + "Main St,1,9,odd,C1\n\n\"Elm\" St,1,9,odd,C2\n").starts_with("line 4: ")
+}
+
 type Digit = Int where 0 <= it <= 9
 
 test "every row is either accepted or reported" (rows: List<(Digit, Digit, Parity, Bool)>) {
