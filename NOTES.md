@@ -35,6 +35,9 @@ SPEC.md leaves these open. Each has the answer that the program gives today.
   street, so "12 Main St Apt 3" finds no route.
 - A character that differs from one of A to Z only in case, such as the Kelvin sign, can be an
   initial. An accented letter can't. Nor can part of a longer word, so "J.FK" isn't "JFK".
+- The styles of apostrophe are ' ‘ ’ ‛ ′ ＇ ʼ ´, the backtick and the Hawaiian ʻokina. An apostrophe
+  still counts, so "O'Farrell" isn't "OFarrell". The invisible characters are those that Unicode
+  calls default ignorable, such as a soft hyphen or a zero-width space.
 - A file is UTF-8 CSV. Its first row names the columns, in any order and case, and other columns are
   ignored. A missing or repeated column, or broken quoting, refuses the whole file.
 - Blank rows in a file and blank lines on standard input are skipped. Those are the only exceptions

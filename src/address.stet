@@ -19,7 +19,10 @@ fn key_of(name: Str) -> Text {
     match char {
       // These become spaces, since dropping them would turn "10.5 Mile Rd" into "105 Mile Rd".
       '.' | ',' => cleaned.push(' ')
-      '‘' | '’' => cleaned.push('\'')
+      '‘' | '’' | '‛' | '′' | '＇' | 'ʼ' | 'ʻ' | '`' | '´' => cleaned.push('\'')
+      // Unicode takes these for other ways to write ` and ´, and the last for ʼ and then n.
+      '\u{1fef}' | '\u{1ffd}' => cleaned.push('\'')
+      'ŉ' => cleaned.add("'n")
       else => if not unicode.is_default_ignorable(char) { cleaned.push_char(char) }
     }
   }

@@ -166,3 +166,17 @@ test "initials take in a letter beside them, and are shown as written" with scen
       }
   })
 }
+
+test "a house has one route, whichever apostrophe its street has" with scenarios {
+  with_tool(() => {
+    expect run_on(
+      ["Ka'ahumanu Ave,1,9,odd,C1", "Kaʻahumanu Ave,9,19,odd,C2"],
+      input: "9 Kaʻahumanu Ave\n9 Ka`ahumanu Ave\n9 Kaahumanu Ave\n",
+    )
+      == CommandResult {
+        exit_code: 1,
+        stdout: "9 Kaʻahumanu Ave: route C1\n9 Ka`ahumanu Ave: route C1\n9 Kaahumanu Ave: no route\n",
+        stderr: "routes: r.csv: line 3 is refused: 9 Kaʻahumanu Ave is already in 1-9 odd on Ka'ahumanu Ave (route C1), from line 2\n",
+      }
+  })
+}

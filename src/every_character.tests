@@ -1,0 +1,65 @@
+// Tries the rule for street names on every character of Unicode, from both sides: what mustn't make
+// another street, and what must.
+import unicode
+import ./address { Street }
+
+fn key(name: Str) -> Text { Street.parse(name)?.key else "" }
+
+// Code points that are unassigned or for private use have no case and no decomposition, so only
+// those that are reserved for invisible characters are tried.
+fn characters() -> List<Char> {
+  var all = List<Char>()
+  for code in 0..0x11_0000 {
+    char = Char.of(u32(code)) else continue
+    if unicode.category(char).label is not "Cn" | "Co" or unicode.is_default_ignorable(char) {
+      all.push(char)
+    }
+  }
+
+  all
+}
+
+// The character alone, inside a word, where it could be an initial, and under an accent.
+fn names_with(text: Str) -> List<Text> {
+  [text, "Ma{text}n St", "N.{text}. 5th", "{text}\u{301} St"]
+}
+
+fn same_streets(a: Str, b: Str) -> Bool {
+  a == b or names_with(a).map(name => key(name)) == names_with(b).map(name => key(name))
+}
+
+test "no character's encoding makes another street" {
+  expect characters().filter(char => not same_streets("{char}", unicode.nfd("{char}"))) == []
+}
+
+test "every invisible character is left out, even between a letter and its accent" {
+  for char in characters().filter(unicode.is_default_ignorable) {
+    expect same_streets("{char}", "")
+    expect key("{char}Can{char}\u{303}ada {char} Rd{char}") == "cañada rd"
+  }
+}
+
+test "every kind of space parts words" {
+  for char in characters().filter(char => char.is_space()) {
+    expect key("{char}N{char}W{char}{char}5th{char}Ave{char}") == "nw 5th ave"
+  }
+}
+
+const apostrophes = "'‘’‛′＇ʼʻ`´"
+
+test "every style of apostrophe is the same, and isn't left out" {
+  for char in apostrophes.chars { expect key("O{char}Farrell St") == "o'farrell st" }
+}
+
+// The other side of the rule. It would be easy to pass the tests above by giving every name one
+// key.
+test "any other character stays in the name, and only loses its case" {
+  var changed = ""
+  for char in characters() {
+    if char.is_space() or unicode.is_default_ignorable(char) { continue }
+    kept = unicode.nfc(unicode.fold_full(unicode.nfd("10{char}5")))
+    if key("10{char}5") != kept { changed.push_char(char) }
+  }
+
+  expect changed == ",.`´ŉʻʼ\u{1fef}\u{1ffd}‘’‛′＇"
+}
