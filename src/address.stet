@@ -23,12 +23,26 @@ fn key_of(name: Str) -> Text {
       // Unicode takes these for other ways to write ` and ´, and the last for ʼ and then n.
       '\u{1fef}' | '\u{1ffd}' => cleaned.push('\'')
       'ŉ' => cleaned.add("'n")
+      'ı' => cleaned.push('i')  // Both are I in capitals.
       else => if not unicode.is_default_ignorable(char) { cleaned.push_char(char) }
     }
   }
 
   // Case is folded first, so that whatever matches a letter, as the Kelvin sign does K, joins too.
-  join_words(unicode.words(unicode.name_key(cleaned)))
+  join_words(unicode.words(fold_case(cleaned)))
+}
+
+// Turkish pairs İ with i, but Unicode folds it to an i with a second dot, so that dot is dropped.
+fn fold_case(text: Str) -> Text {
+  folded = unicode.name_key(text)
+  if not folded.contains("i\u{307}") { return folded }
+
+  var undotted = ""
+  for char in folded.chars {
+    if char != '\u{307}' or not undotted.ends_with("i") { undotted.push_char(char) }
+  }
+
+  unicode.nfc(undotted)
 }
 
 // Puts a space between words, except that single letters in a row make one word: "n w" is "nw".

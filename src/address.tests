@@ -14,6 +14,13 @@ test "a character that matches a letter from A to Z is an initial too" {
   expect key("\u{212a}.\u{17f}. Ave") == key("KS Ave")  // The Kelvin sign and the long s.
 }
 
+test "a Turkish name is the same street in capitals" {
+  expect key("IŞIK SOKAĞI") == key("Işık Sokağı")
+  expect key(each("İPEK SK", "I\u{307}PEK SK", "IPEK SK", "i\u{307}\u{307}pek sk"))
+    == key("ipek Sk")
+  expect key("Żytnia") != key("Zytnia")  // On any other letter, the dot is an accent.
+}
+
 test "other names are other streets" {
   expect key("Main St") != key("Main Street")
   expect key("Main St") != key("N Main St")

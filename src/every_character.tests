@@ -32,6 +32,28 @@ test "no character's encoding makes another street" {
   expect characters().filter(char => not same_streets("{char}", unicode.nfd("{char}"))) == []
 }
 
+fn in_other_cases(name: Str) -> List<Text> {
+  var capitals = "", titles = ""
+  for char in name.chars {
+    capitals.push_char(unicode.upper_char(char))
+    titles.push_char(unicode.title_char(char))
+  }
+
+  [unicode.upper(name), unicode.lower(name), unicode.lower_simple(name), capitals, titles]
+}
+
+test "nor does its case" {
+  for char in characters() {
+    if in_other_cases("{char}").all(other => other == "{char}") { continue }
+
+    // The added accent is put in its place first. In capitals ᾳ is ΑΙ, and an accent that came
+    // after it would move to the second letter, which makes another word.
+    for name in ["{char}", "Ma{char}n St", "N.{char}. 5th", unicode.nfd("{char}\u{301} St")] {
+      for other in in_other_cases(name) { expect (name, key(other)) == (name, key(name)) }
+    }
+  }
+}
+
 test "every invisible character is left out, even between a letter and its accent" {
   for char in characters().filter(unicode.is_default_ignorable) {
     expect same_streets("{char}", "")
@@ -61,5 +83,5 @@ test "any other character stays in the name, and only loses its case" {
     if key("10{char}5") != kept { changed.push_char(char) }
   }
 
-  expect changed == ",.`´ŉʻʼ\u{1fef}\u{1ffd}‘’‛′＇"
+  expect changed == ",.`´İıŉʻʼ\u{1fef}\u{1ffd}‘’‛′＇"
 }

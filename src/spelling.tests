@@ -1,6 +1,7 @@
 // Draws a street's words, writes them in any of the ways that people do, and expects the same words
 // to be read back. So one street is never taken for two, nor two for one.
 import unicode
+import ./address { Street }
 import ./samples { at }
 
 // `letters` is empty unless the word is made of the letters A to Z, and could be initials.
@@ -56,4 +57,33 @@ test "a street is read as the words that were meant" (first: Spelling, rest: Lis
   expect at("12 {written}").street.key == meant
   expect at("12A {written}").street.key == meant
   expect at("12 {written}").street.name == unicode.trim(written)
+}
+
+// Characters that act on their neighbors: letters whose case is irregular, accents that stack in
+// either order or compose, and Korean syllables and their parts.
+const tricky =
+  "aIiıİnŉßẞΣςᾳǅÅ\u{212b}\u{301}\u{307}\u{323}\u{328}\u{345}한\u{1112}\u{1161}\u{11ab}’\u{1ffd} ."
+
+const invisibles = "\u{ad}\u{34f}\u{200d}\u{202e}\u{fe0f}\u{e0041}"
+
+fn pick(chars: Str, position: u8) -> Char { chars.char_list()[Int(position) % chars.char_count()] }
+
+fn key(name: Str) -> Text? { Street.parse(name)?.key }
+
+test "case, encoding and invisible characters never make another street, in any mix" (
+  drawn: List<(u8, u8?)>,
+) {
+  var name = "", with_invisibles = ""
+  for (position, invisible) in drawn {
+    name.push_char(pick(tricky, position))
+    with_invisibles.push_char(pick(tricky, position))
+    if invisible is some(which) { with_invisibles.push_char(pick(invisibles, which)) }
+  }
+
+  expect key(with_invisibles) == key(name)
+  expect key(unicode.nfc(name)) == key(name)
+  expect key(unicode.nfd(name)) == key(name)
+  expect key(unicode.lower(name)) == key(name)
+  expect key(unicode.upper(unicode.nfd(name))) == key(name)
+  if key(name) is some(once) { expect key(once) == once }
 }
