@@ -1,4 +1,5 @@
 // A range of house numbers on one street, and the route that serves it.
+import unicode
 import ./address { Street }
 import ./house_number { HouseNumber, Side, lowest_on }
 
@@ -62,7 +63,9 @@ pub fn Range.new(
   route: Str,
 ) -> Range fails InvalidRange {
   spec has_house = any number: HouseNumber { spans(first, last, parity, number) }
-  spec has_route = any char in route.chars { not char.is_space() }
+  spec has_route = any char in route.chars {
+    not char.is_space() and not unicode.is_default_ignorable(char)
+  }
 
   // Every valid range is accepted, and a refusal gives a reason that's true.
   claim succeeds == (has_house and has_route)
@@ -83,7 +86,9 @@ pub fn Range.new(
   }
 
   if last < first { fail :backward }
-  if route.chars.all(char => char.is_space()) { fail :no_route }
+  if route.chars.all(char => char.is_space() or unicode.is_default_ignorable(char)) {
+    fail :no_route
+  }
 
   range = Range { street, first, last, parity, route }
   if range.lowest(:odd) is none and range.lowest(:even) is none { fail :empty }

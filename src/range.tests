@@ -21,5 +21,10 @@ test "a range that holds no address is refused" {
 }
 
 test "a range needs a route" {
-  expect span("1", "9", :odd, route: each("", " ", "\u{a0}")) fails :no_route
+  expect span(
+    "1",
+    "9",
+    :odd,
+    route: each("", " ", "\u{a0}", "\u{200b}", " \u{ad}\u{feff}"),
+  ) fails :no_route
 }
