@@ -44,5 +44,6 @@ SPEC.md leaves these open. Each has the answer that the program gives today.
   ignored. A missing or repeated column, or broken quoting, refuses the whole file.
 - Blank rows in a file and blank lines on standard input are skipped. Those are the only exceptions
   to rule 7.
-- Text that isn't an address gets a line that says so on standard output, in its turn.
+- Text that isn't an address, or isn't UTF-8, gets a line that says so on standard output, in its
+  turn.
 - In an answer, a tab in the address prints as a space, and other control characters as U+FFFD.

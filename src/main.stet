@@ -43,7 +43,8 @@ fn run(options: Options) -> Bool {
 
   var is_clean = loaded.refused.is_empty()
   for address in options.addresses {
-    if not answer(loaded.index, address) { is_clean = false }
+    // An argument's invalid bytes arrive as escapes, which would pass for part of a street's name.
+    if not answer(loaded.index, system.raw_name_bytes(address)) { is_clean = false }
   }
 
   if options.addresses.is_empty() {

@@ -35,6 +35,9 @@ diff expected out
 printf '7 Ca\361ada Rd\n' > latin1
 expect_exit 1 "$PROGRAM" town.csv < latin1
 expect_text out 'not an address'
+mv out from_input
+expect_exit 1 "$PROGRAM" town.csv "$(cat latin1)"
+diff from_input out
 
 echo 'Main St,50,60,mixed,C3' >> town.csv
 expect_exit 1 "$PROGRAM" town.csv < addresses
