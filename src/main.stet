@@ -21,6 +21,10 @@ Options is cli.Cli { file as "FILE", addresses as "ADDRESS" }
 
 // Prints one line about an address, and returns false if it isn't one.
 fn answer(index: Index, written: [u8]) -> Bool {
+  // Whatever was written, it gets exactly one line.
+  claim Console.print.calls.size == 1
+  claim before Console.print(line) { not line.bytes.has('\n') and not line.bytes.has('\r') }
+
   address = if written.utf8() is some(text) { Address.parse(text) } else { none }
   verdict: Text = match address {
     some(valid) => if index.route_for(valid) is some(route) { "route {route}" } else { "no route" }
@@ -36,11 +40,23 @@ fn answer(index: Index, written: [u8]) -> Bool {
 
 fn complain(message: Str) { Log.line("routes: {system.unquoted_line(message)}") }
 
+fn load_and_report(file: cli.File) -> range_file.Loaded {
+  // No refusal goes unreported.
+  claim if succeeds { Log.line.calls.size == result.refused.size }
+
+  loaded = range_file.load(io.read_text(file.path()))
+  for refusal in loaded.refused { complain("{file.text()}: {refusal}") }
+  loaded
+}
+
 // Returns true if every row and every address was accepted.
 fn run(options: Options) -> Bool {
-  loaded = range_file.load(io.read_text(options.file.path()))
-  for refusal in loaded.refused { complain("{options.file.text()}: {refusal}") }
+  // No address on the command line goes unanswered.
+  claim if succeeds and not options.addresses.is_empty() {
+    Console.print.calls.size == options.addresses.size
+  }
 
+  loaded = load_and_report(options.file)
   var is_clean = loaded.refused.is_empty()
   for address in options.addresses {
     // An argument's invalid bytes arrive as escapes, which would pass for part of a street's name.

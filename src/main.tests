@@ -180,3 +180,43 @@ test "a house has one route, whichever apostrophe its street has" with scenarios
       }
   })
 }
+
+// What's typed, and the line that answers it in the town above.
+table Query    | typed: Str        | reply: Str                                       | is_address: Bool {
+  past_the_end | "99Z Main St"     | "99Z Main St: no route"                          | true
+  served       | " 12a\tMAIN ST. " | "12a MAIN ST.: route C3"                         | true
+  lowest       | "01 Main St"      | "01 Main St: route C1"                           | true
+  elsewhere    | "1 Elm St"        | "1 Elm St: no route"                             | true
+  escape       | "1 Main\u{1b}St"  | "1 Main\u{fffd}St: no route"                     | true
+  no_number    | "Main St"         | "Main St: not an address such as 12A Main St"    | false
+  no_street    | "12"              | "12: not an address such as 12A Main St"         | false
+  negative     | "-1 Main St"      | "-1 Main St: not an address such as 12A Main St" | false
+}
+
+type Queries = List<(Query, Bool)> where 1 <= it.size <= 8
+type FewRows = Int where 0 <= it <= 3
+
+test "every address is answered in its turn, every refusal is reported, and the exit code says so" (
+  queries: Queries,
+  bad_rows: FewRows,
+) with scenarios {
+  var file: Text = town, arguments = "", input = "", stdout = "", stderr = ""
+  for row in 0..bad_rows {
+    file.add("Elm St,9,1,odd,C4\n")
+    stderr.add("routes: r.csv: line {row + 5} is refused: the first number is after the last\n")
+  }
+
+  for (query, has_blank_line) in queries {
+    arguments.add(" '{query.typed}'")
+    input.add("{query.typed}{if has_blank_line { "\r\n \t\n" } else { "\n" }}")
+    stdout.add("{query.reply}\n")
+  }
+
+  is_clean = bad_rows == 0 and queries.all(((query, _)) => query.is_address)
+  expected = CommandResult { exit_code: if is_clean { 0 } else { 1 }, stdout, stderr }
+  with_tool(() => {
+    write_file("r.csv", file)
+    expect run_command("r.csv{arguments}", input: "3 Main St\n") == expected
+    expect run_command("r.csv", input: input) == expected
+  })
+}
