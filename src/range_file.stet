@@ -46,15 +46,42 @@ BadFile is Shown {
   }
 }
 
+// How many rows of a CSV text have a cell that isn't blank.
+pub spec fn filled_rows(text: [u8]) -> Int {
+  csv.table_of(text, ',').count(row => any cell in row { not utf8_chars(cell).all(is_blank_char) })
+}
+
+pub spec fn is_in_the_way(reason: Reason, ranges: [Range]) -> Bool {
+  :conflict(conflict, _) = reason else return true
+  conflict.position < ranges.size
+    and ranges[conflict.position] == conflict.existing
+    and conflict.existing.holds(conflict.address.street.key, conflict.address.number)
+}
+
 // The first row names the columns street, first, last, parity and route, in any order. Of two rows
 // that conflict, the earlier one stays.
 pub fn load(text: Str) -> Loaded fails BadFile {
+  // No row is dropped without a word: after the header, each is accepted or refused.
+  claim if succeeds {
+    1 + result.index.ranges.size + result.refused.size == filled_rows(csv.without_bom(text, true))
+  }
+
+  // A conflict names a range that's still in the index, and an address that it holds.
+  claim if succeeds {
+    every refusal in result.refused { is_in_the_way(refusal.reason, result.index.ranges) }
+  }
+
   var reader = csv.reader(text, ',')
   columns = Columns.of_header(if next_row(edit reader) { reader.row } else { [] })
 
   var index = Index.new(), refused = List<Refusal>()
   var lines = List<Size>()  // The line that each of the index's ranges came from.
   while next_row(edit reader) {
+    invariant reader.separator_byte() == ',' and not reader.is_exact()
+    invariant 1 + index.ranges.size + refused.size + filled_rows(reader.remaining())
+      == filled_rows(csv.without_bom(text, true))
+    invariant every refusal in refused { is_in_the_way(refusal.reason, index.ranges) }
+
     range = columns.read_range(reader.row) catch reason {
       refused.push(Refusal { line: reader.line, reason })
       continue
@@ -74,7 +101,18 @@ pub fn load(text: Str) -> Loaded fails BadFile {
 
 // Skips rows whose cells are all blank, since spreadsheets export those.
 fn next_row(edit reader: csv.Reader) -> Bool fails BadFile {
+  proved require reader.separator_byte() == ',' and not reader.is_exact()
+
+  claim reader.separator_byte() == ',' and not reader.is_exact()
+  claim if succeeds {
+    filled_rows((old reader).remaining())
+      == if result { 1 + filled_rows(reader.remaining()) } else { 0 }
+  }
+
   loop {
+    invariant reader.separator_byte() == ',' and not reader.is_exact()
+    invariant filled_rows(reader.remaining()) == filled_rows((old reader).remaining())
+
     has_row = reader.next() catch error { fail BadFile.not_csv(error) }
     if not has_row { return false }
     if reader.row.any(cell => not cell.is_blank()) { return true }
