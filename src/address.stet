@@ -1,4 +1,6 @@
 // Streets and addresses, and the one rule for when two street names mean the same street.
+part street_rule
+
 import unicode
 import ./house_number { HouseNumber }
 
@@ -9,13 +11,24 @@ pub type Street {
 
 // Returns none if nothing is left of the name once spaces and punctuation are set aside.
 pub fn Street.parse(name: Str) -> Street? {
+  claim result?.key == if key_of(name).is_empty() { none } else { some(key_of(name)) }
+
   key = key_of(name)
   if key.is_empty() { none } else { Street { name: unicode.trim(name), key } }
 }
 
 fn key_of(name: Str) -> Text {
+  // Case is folded first, so that whatever matches a letter, as the Kelvin sign does K, joins too.
+  join_words(unicode.words(fold_case(clean(name))))
+}
+
+fn clean(name: Str) -> Text {
+  claim result.bytes == cleaned_form(name)
+
   var cleaned = ""
   for char in name.chars {
+    invariant cleaned.bytes + cleaned_form(_rest) == cleaned_form(name)
+
     match char {
       // These become spaces, since dropping them would turn "10.5 Mile Rd" into "105 Mile Rd".
       '.' | ',' => cleaned.push(' ')
@@ -24,12 +37,12 @@ fn key_of(name: Str) -> Text {
       '\u{1fef}' | '\u{1ffd}' => cleaned.push('\'')
       'ŉ' => cleaned.add("'n")
       'ı' => cleaned.push('i')  // Both are I in capitals.
+      _ if char.is_space() => cleaned.push(' ')
       else => if not unicode.is_default_ignorable(char) { cleaned.push_char(char) }
     }
   }
 
-  // Case is folded first, so that whatever matches a letter, as the Kelvin sign does K, joins too.
-  join_words(unicode.words(fold_case(cleaned)))
+  cleaned
 }
 
 // Turkish pairs İ with i, but Unicode folds it to an i with a second dot, so that dot is dropped.
