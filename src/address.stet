@@ -18,8 +18,10 @@ pub fn Street.parse(name: Str) -> Street? {
 }
 
 fn key_of(name: Str) -> Text {
+  claim if is_plain(name) { result.bytes == spaced(words_of(name)) }
+
   // Case is folded first, so that whatever matches a letter, as the Kelvin sign does K, joins too.
-  join_words(unicode.words(fold_case(clean(name))))
+  join_words(fold_case(clean(name)).words().list())
 }
 
 fn clean(name: Str) -> Text {
@@ -47,6 +49,9 @@ fn clean(name: Str) -> Text {
 
 // Turkish pairs İ with i, but Unicode folds it to an i with a second dot, so that dot is dropped.
 fn fold_case(text: Str) -> Text {
+  // Nearly every name takes this path, which the proofs can follow without Unicode's tables.
+  if text.bytes.is_ascii() { return text.lower_ascii() }
+
   folded = unicode.name_key(text)
   if not folded.contains("i\u{307}") { return folded }
 
@@ -60,6 +65,8 @@ fn fold_case(text: Str) -> Text {
 
 // Puts a space between words, except that single letters in a row make one word: "n w" is "nw".
 fn join_words(words: [Str]) -> Text {
+  claim result.bytes == spaced(words)
+
   var joined = ""
   for i, word in words {
     if i > 0 and not (is_initial(words[i - 1]) and is_initial(word)) { joined.push(' ') }

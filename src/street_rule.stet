@@ -15,6 +15,29 @@ pub spec fn is_apostrophe(char: Char) -> Bool {
   char is '\'' | '‘' | '’' | '‛' | '′' | '＇' | 'ʼ' | 'ʻ' | '`' | '´' | '\u{1fef}' | '\u{1ffd}'
 }
 
+// Whether a name has only ASCII once it's cleaned. Any other name needs Unicode's tables for its
+// case and accents, which the proofs can't read.
+spec fn is_plain(name: Str) -> Bool {
+  every byte in cleaned_form(name) { byte < 128 }
+}
+
+// A plain name's words, in lower case.
+spec fn words_of(name: Str) -> List<List<u8>> {
+  cleaned_form(name).map(byte => byte.lower_ascii()).word_list()
+}
+
+spec fn is_single_letter(word: [u8]) -> Bool { word.size == 1 and word[0] is 'a'..='z' | 'A'..='Z' }
+
+// The words with a space between each two, unless both are single letters.
+spec fn spaced(words: [List<u8>]) -> [u8] {
+  last = words.last() else return []
+  before = words[..words.size - 1]
+  previous = before.last() else return last
+  spaced(before)
+    + (if is_single_letter(previous) and is_single_letter(last) { "" } else { " " })
+    + last
+}
+
 // In any name, an invisible character can be left out, an apostrophe can be the plain one, and a
 // period, a comma or any kind of space can be a plain space. It's still the same street.
 pub proof fn typing_never_makes_another_street(
@@ -41,6 +64,98 @@ pub proof fn typing_never_makes_another_street(
   if other == "{before}'{after}" { cleaned_around(other, before, '\'', after) }
   if other == "{before} {after}" { cleaned_around(other, before, ' ', after) }
   if cleaned_form(name) == cleaned_form(other) { same_when_cleaned(name, other) }
+}
+
+// The three laws below are about plain names, and this says which names they take in.
+pub proof fn ascii_names_are_covered(name: Str) {
+  require every char in name.chars {
+    Int(char) < 128 or char.is_space() or is_apostrophe(char) or unicode.is_default_ignorable(char)
+  }
+
+  claim is_plain(name)
+}
+
+// Case, and how much space or punctuation is around the words, don't make another street.
+pub proof fn same_words_are_the_same_street(name: Str, other: Str) {
+  require is_plain(name), is_plain(other)
+  require words_of(name) == words_of(other)
+
+  claim Street.parse(name)?.key == Street.parse(other)?.key
+}
+
+// Initials name the same street whether they're written apart or together, as long as no other
+// single letter is beside them.
+pub proof fn initials_match_apart_or_together(
+  apart: Str,
+  together: Str,
+  before: [List<u8>],
+  letters: [List<u8>],
+  after: [List<u8>],
+) {
+  require is_plain(apart), is_plain(together)
+  require words_of(apart) == before + letters + after
+  require words_of(together) == before + [letters.flat_map(letter => letter)] + after
+  require letters.size >= 2, every letter in letters { is_single_letter(letter) }
+  require not (before.last() is some(word) and is_single_letter(word))
+  require not (after.first() is some(word) and is_single_letter(word))
+
+  claim Street.parse(apart)?.key == Street.parse(together)?.key
+
+  spec joined = letters.flat_map(letter => letter)
+  letters_run_together(letters)
+  spaced_in_two(before, letters)
+  spaced_in_two(before + letters, after)
+  spaced_in_two(before, [joined])
+  spaced_in_two(before + [joined], after)
+  prove spaced(words_of(apart)) == spaced(words_of(together))
+}
+
+// Two streets are never taken for one: names without initials that are written apart have the same
+// key only if they have the same words.
+pub proof fn other_words_are_another_street(name: Str, other: Str) {
+  require is_plain(name), is_plain(other)
+  require has_no_initials(words_of(name)), has_no_initials(words_of(other))
+  require words_of(name) != words_of(other)
+
+  claim Street.parse(name)?.key != Street.parse(other)?.key
+
+  if words_of(name).size > 0 { spaced_splits_back(words_of(name)) }
+  if words_of(other).size > 0 { spaced_splits_back(words_of(other)) }
+}
+
+spec fn has_no_initials(words: [List<u8>]) -> Bool {
+  every i in 1..words.size {
+    not (is_single_letter(words[i - 1]) and is_single_letter(words[i]))
+  }
+}
+
+proof fn spaced_splits_back(words: [List<u8>]) {
+  require words.size > 0, has_no_initials(words), every word in words { not word.has(' ') }
+
+  claim spaced(words).parts(' ') == words
+
+  spec before = words[..words.size - 1]
+  parts_join(spaced(before), ' ', words[words.size - 1])
+  if before.size > 0 { spaced_splits_back(before) }
+}
+
+proof fn letters_run_together(letters: [List<u8>]) {
+  require every letter in letters { is_single_letter(letter) }
+
+  claim spaced(letters) == letters.flat_map(letter => letter)
+    and spaced(letters).size == letters.size
+
+  if letters.size > 0 { letters_run_together(letters[..letters.size - 1]) }
+}
+
+proof fn spaced_in_two(left: [List<u8>], right: [List<u8>]) {
+  spec has_gap = left.size > 0
+    and right.size > 0
+    and not (is_single_letter(left[left.size - 1]) and is_single_letter(right[0]))
+
+  claim spaced(left + right) == spaced(left) + (if has_gap { " " } else { "" }) + spaced(right)
+
+  if right.size > 0 { spaced_in_two(left, right[..right.size - 1]) }
 }
 
 proof fn cleaned_around(name: Str, before: Str, char: Char, after: Str) {
