@@ -77,7 +77,6 @@ pub fn load(text: Str) -> Loaded fails BadFile {
   var index = Index.new(), refused = List<Refusal>()
   var lines = List<Size>()  // The line that each of the index's ranges came from.
   while next_row(edit reader) {
-    invariant reader.separator_byte() == ',' and not reader.is_exact()
     invariant 1 + index.ranges.size + refused.size + filled_rows(reader.remaining())
       == filled_rows(csv.without_bom(text, true))
     invariant every refusal in refused { is_in_the_way(refusal.reason, index.ranges) }

@@ -56,11 +56,6 @@ pub proof fn typing_never_makes_another_street(
   claim if (char is '.' | ',' or char.is_space()) and other == "{before} {after}" { is_same }
 
   cleaned_around(name, before, char, after)
-  if other == "{before}{after}" {
-    prove other.chars.remaining() == before.chars.remaining() + after.chars.remaining()
-    prove cleaned_form(other) == cleaned_form(before) + cleaned_form(after)
-  }
-
   if other == "{before}'{after}" { cleaned_around(other, before, '\'', after) }
   if other == "{before} {after}" { cleaned_around(other, before, ' ', after) }
   if cleaned_form(name) == cleaned_form(other) { same_when_cleaned(name, other) }
@@ -105,8 +100,9 @@ pub proof fn initials_match_apart_or_together(
   letters_run_together(letters)
   spaced_in_two(before, letters)
   spaced_in_two(before + letters, after)
-  spaced_in_two(before, [joined])
   spaced_in_two(before + [joined], after)
+
+  // In both names the letters make one word, with the same text on each side of it.
   prove spaced(words_of(apart)) == spaced(words_of(together))
 }
 
@@ -135,7 +131,6 @@ proof fn spaced_splits_back(words: [List<u8>]) {
   claim spaced(words).parts(' ') == words
 
   spec before = words[..words.size - 1]
-  parts_join(spaced(before), ' ', words[words.size - 1])
   if before.size > 0 { spaced_splits_back(before) }
 }
 
