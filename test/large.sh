@@ -22,3 +22,19 @@ check() {
 
 check 25000 20
 check 1 500000
+
+# A flood of refusals is reported in full, each with its own line and the line that it clashes with.
+awk 'BEGIN {
+  print "street,first,last,parity,route" > "clashes.csv"
+  for (n = 1; n <= 100000; n++) {
+    printf "Main St,%d,%d,mixed,C1\nMain St,%d,%d,mixed,C2\n", n, n, n, n > "clashes.csv"
+    printf "routes: clashes.csv: line %d is refused: %d Main St is already in ", 2 * n + 1, n
+    printf "%d-%d mixed on Main St (route C1), from line %d\n", n, n, 2 * n
+  }
+}' > expected
+
+code=0
+"$PROGRAM" clashes.csv '100000 Main St' > out 2> err || code=$?
+[ "$code" = 1 ]
+cmp expected err
+echo '100000 Main St: route C1' | cmp - out
