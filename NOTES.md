@@ -37,6 +37,7 @@ SPEC.md leaves these open. Each has the answer that the program gives today.
 - A character that differs from one of A to Z only in case, such as the Kelvin sign, can be an
   initial. An accented letter can't. Nor can part of a longer word, so "J.FK" isn't "JFK".
 - The Turkish ı and İ both count as the letter I, so that a name is the same street in capitals.
+  That makes "Sıra" and "Sira" one street too.
 - The styles of apostrophe are ' ‘ ’ ‛ ′ ＇ ʼ ´, the backtick and the Hawaiian ʻokina. An apostrophe
   still counts, so "O'Farrell" isn't "OFarrell". The invisible characters are those that Unicode
   calls default ignorable, such as a soft hyphen or a zero-width space.

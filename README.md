@@ -58,8 +58,16 @@ NOTES.md has the reasons, and the finer points.
 | range_file | `load(text)`, which returns an index of a CSV text's ranges, and the rows that it refused |
 
 ## What's proved, and what's tested
-These are proved for every index, range and address. There, "the same street" means that two names
-have the same key, and working out a name's key is only tested.
+The proofs are about calls that return, and rely on the claims of Stet's own libraries. List
+positions and arithmetic that aren't proved safe are checked at run time.
+
+### Numbers, ranges and the index
+These are proved for every index, range and address. "The same street" means that two names have the
+same key, which the next section covers.
+- A house number is read exactly when it's digits that fit in a signed 64-bit integer and at most
+  one letter. It gets their value, and a printed one reads back the same.
+- Houses sort by their number. A suffixed one is on its plain number's side, and sorts by its letter
+  between that number and the next.
 - A range can be made exactly when it holds an address and its route isn't blank, and a refusal's
   reason is true.
 - No address is in two of an index's ranges.
@@ -69,13 +77,37 @@ have the same key, and working out a name's key is only tested.
 - A conflict names the lowest shared address, and the existing range that holds it.
 - A refused range changes nothing. An accepted one's addresses all get its route, and no addition
   changes the route of an address that had one.
-- A house number is read exactly when it's digits that fit in 64 bits and at most one letter, it gets
-  their value, and a printed one reads back the same.
-- Houses sort by their number. A suffixed one is on its plain number's side, and sorts by its letter
-  between that number and the next.
 
-Only tested: matching street names, reading addresses and CSV,
-line numbers, and all that the command prints. Street names, with
-their initials, are also tried in generated spellings. The index is compared with a model that lists
-every house, and the built command is run on a million ranges, which takes a few seconds and about
-260 MB. List positions and arithmetic that aren't proved safe are checked at run time.
+Splitting an address into its number and its street is only tested. The index is also compared with
+a model that lists every house.
+
+### Street names
+For every name, it's proved that none of these makes another street: an invisible character, another
+of the apostrophes that NOTES.md lists, or a period, a comma or an unusual space in place of a
+space.
+
+For names that are in ASCII, apart from those characters, it's also proved that:
+- Names with the same words are the same street, whatever their case and spacing.
+- Initials match whether they're written apart or together, if no other single letter is beside
+  them.
+- Names with different words are different streets, if neither has two single letters in a row.
+
+For any other name, those three are only tested, and so is the way that an accent is encoded. Tests
+try the case and the encoding of every character that Unicode has assigned, other than for private
+use, and draw spellings and mixes of the awkward ones. [src/street_rule.stet](src/street_rule.stet)
+has the laws.
+
+### Files and the command
+It's proved that:
+- When a file loads, its ranges and its refusals add up to the number of its rows, leaving out the
+  header and blank rows. Each conflict names a range in the index, and an address that it holds.
+- The command logs as many messages as there are refusals, and if it finishes, prints as many lines
+  as there are addresses on its command line. No address or route can break an answer into two
+  lines.
+
+Those proofs count rows and lines, and say little about what's in them. These are only tested: which
+range a row becomes, which rows and files are refused and why, line numbers, reading standard input,
+the words and the order of the output, and the exit codes. Drawn files are compared with a model of
+their routes, refusals and line numbers, and drawn addresses with the command's exact output. The
+built command is run on a hundred thousand refusals, and on a million ranges, which takes a few
+seconds and about 260 MB.
