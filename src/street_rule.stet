@@ -158,7 +158,13 @@ proof fn cleaned_around(name: Str, before: Str, char: Char, after: Str) {
 
   claim cleaned_form(name) == cleaned_form(before) + counts_as(char) + cleaned_form(after)
 
-  prove name.chars.remaining() == before.chars.remaining() + [char] + after.chars.remaining()
+  chars_around(name, before, char, after)
+}
+
+proof fn chars_around(name: Str, before: Str, char: Char, after: Str) {
+  require name == "{before}{char}{after}"
+
+  claim name.chars.remaining() == before.chars.remaining() + [char] + after.chars.remaining()
 }
 
 proof fn same_when_cleaned(name: Str, other: Str) {
