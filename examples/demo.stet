@@ -1,8 +1,5 @@
 // Uses the library directly: splits a block between two carriers, and tries to add a third.
-import /src/address { Address, Street }
-import /src/house_number { HouseNumber }
-import /src/index { Index }
-import /src/range { Range }
+import routes { Address, HouseNumber, Index, Range, Street }
 
 fn main() {
   street = Street.parse("Main St") else panic("not a street")

@@ -1,0 +1,29 @@
+// Uses all that README.md offers, through `import routes`, which shows only what a user can see.
+import routes { Address, BadFile, Conflict, HouseNumber, Index, InvalidRange, Parity, Range, Street }
+
+fn main_st(first: Str, last: Str, parity: Parity, route: Str) -> Range {
+  street = Street.parse("Main St") else panic("not a street")
+  low = HouseNumber.parse(first) else panic("not a house number")
+  high = HouseNumber.parse(last) else panic("not a house number")
+  Range.new(street, low, high, parity, route)
+}
+
+test "a user can build an index, look up an address and read a conflict" {
+  var index = Index.new()
+  index.add(main_st("2", "98", :even, "C2"))
+  address = Address.parse("12A Main St") else panic("not an address")
+  expect index.route_for(address) == "C2"
+
+  clash = main_st("12A", "13", :mixed, "C3")
+  conflict = Conflict { address, existing: index.ranges[0], position: 0 }
+  expect index.conflict_with(clash) == conflict
+  expect index.add(clash) fails Conflict { position: 0, .. }
+  expect main_st("9", "1", :odd, "C1") fails InvalidRange.backward
+}
+
+test "a user can load a file, and tell why a row or a file was refused" {
+  loaded: routes.Loaded = routes.load("street,first,last,parity,route\nMain St,1,9,both,C1\n")
+  expect loaded.index.ranges.is_empty()
+  expect loaded.refused == [routes.Refusal { line: 2, reason: routes.Reason.bad_parity("both") }]
+  expect routes.load("") fails BadFile.missing_column("street")
+}
