@@ -47,15 +47,19 @@ was refused, and with 2 if the command line or the file can't be used.
 NOTES.md has the reasons, and the finer points.
 
 ## The library
-[examples/demo.stet](examples/demo.stet) is a whole program that uses it.
+In your own project, run `stet add DIR post/routes`, where DIR is this folder, and write
+`import post/routes`. Any scope will do in place of `post`. [routes.stet](routes.stet) lists what you
+get, and [examples/demo.stet](examples/demo.stet) is a whole program that uses it.
 
-| Module in src/ | What it has |
+| For | It has |
 |-|-|
-| index | `Index.new()`, `add(range)`, which fails with a `Conflict`, `conflict_with(range)` and `route_for(address)` |
-| range | `Range.new(street, first, last, parity, route)` |
-| address | `Street.parse(name)` and `Address.parse(text)` |
-| house_number | `HouseNumber.parse(text)` |
-| range_file | `load(text)`, which returns an index of a CSV text's ranges, and the rows that it refused |
+| The index | `Index.new()`, `add(range)`, which fails with a `Conflict`, `conflict_with(range)` and `route_for(address)` |
+| Ranges | `Range.new(street, first, last, parity, route)` |
+| Addresses | `Street.parse(name)`, `HouseNumber.parse(text)` and `Address.parse(text)` |
+| Files | `load(text)`, which returns an index of a CSV text's ranges, and the rows that it refused |
+
+To ask whether two `Street`s are the same, compare their `key`s, since `==` also compares the names
+as they were written.
 
 ## What's proved, and what's tested
 The proofs are about calls that return, and rely on the claims of Stet's own libraries. List

@@ -1,5 +1,7 @@
 // Uses all that README.md offers, through `import routes`, which shows only what a user can see.
-import routes { Address, BadFile, Conflict, HouseNumber, Index, InvalidRange, Parity, Range, Street }
+import routes {
+  Address, BadFile, Conflict, HouseNumber, Index, InvalidRange, Parity, Range, Street,
+}
 
 fn main_st(first: Str, last: Str, parity: Parity, route: Str) -> Range {
   street = Street.parse("Main St") else panic("not a street")
