@@ -181,6 +181,15 @@ test "a house has one route, whichever apostrophe its street has" with scenarios
   })
 }
 
+test "a row or a line that looks empty is skipped" with scenarios {
+  with_tool(() => {
+    expect run_on(["Main St,1,9,odd,C1"], input: "\u{a0}\n7 Main St\n")
+      == CommandResult { stdout: "7 Main St: route C1\n" }
+    expect run_on(["\u{200e},,,,", "Main St,1,9,odd,C1"], "'7 Main St'")
+      == CommandResult { stdout: "7 Main St: route C1\n" }
+  })
+}
+
 // What's typed, and the line that answers it in the town above.
 table Query    | typed: Str        | reply: Str                                       | is_address: Bool {
   past_the_end | "99Z Main St"     | "99Z Main St: no route"                          | true
