@@ -1,4 +1,5 @@
 // These tests run the real main on a simulated machine.
+import unicode
 import server/scenarios { CommandResult, run_command, start_command, write_file }
 
 const town = """
@@ -188,6 +189,32 @@ test "a row or a line that looks empty is skipped" with scenarios {
     expect run_on(["\u{200e},,,,", "Main St,1,9,odd,C1"], "'7 Main St'")
       == CommandResult { stdout: "7 Main St: route C1\n" }
   })
+}
+
+// Tries every space and invisible character, and the first scripts and punctuation for contrast.
+test "a row or a line is skipped exactly when it's only spaces and invisible characters"
+    with scenarios {
+  var blank = List<Text>(), visible = List<Text>()
+  for code in 0..0x11_0000 {
+    char = Char.of(u32(code)) else continue
+    if char.is_space() or unicode.is_default_ignorable(char) {
+      blank.push(" {char}")
+    } else if code < 0x2100 {
+      visible.push(" {char}")
+    }
+  }
+
+  with_tool(() => {
+    expect count_replies(blank) == (0, 0)
+    expect count_replies(visible) == (visible.size, visible.size)
+  })
+}
+
+// Gives each text to the command as a row and as a line, and counts its refusals and its answers.
+fn count_replies(texts: [Text]) -> (Int, Int) {
+  rows = texts.map(text => "\"{text.replace("\"", "\"\"")}\"").join("\n")
+  replies = run_on([rows], input: texts.join("\n"))
+  (replies.stderr.lines().size, replies.stdout.lines().size)
 }
 
 // What's typed, and the line that answers it in the town above.

@@ -46,9 +46,15 @@ BadFile is Shown {
   }
 }
 
-// How many rows of a CSV text have a cell that isn't blank.
+// How many rows of a CSV text have anything but spaces and invisible characters in a cell.
 pub spec fn filled_rows(text: [u8]) -> Int {
-  csv.table_of(text, ',').count(row => any cell in row { not utf8_chars(cell).all(is_blank_char) })
+  csv.table_of(text, ',').count(row => any cell in row { is_filled(cell) })
+}
+
+spec fn is_filled(cell: [u8]) -> Bool {
+  any code in utf8_chars(cell) {
+    not is_blank_char(code) and not unicode.is_default_ignorable_spec(code)
+  }
 }
 
 pub spec fn is_in_the_way(reason: Reason, ranges: [Range]) -> Bool {
