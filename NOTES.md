@@ -27,8 +27,8 @@ SPEC.md leaves these open. Each has the answer that the program gives today.
 
 ## Other rules
 - A range's ends needn't have its parity, so 100 to 199 can be given as odd and again as even.
-- A range is refused if it's backward, holds no address (odd from 12 to 12), or has a blank route,
-  which is one with nothing but spaces and invisible characters.
+- A range is refused if it's backward, holds no address (odd from 12 to 12), or has a blank route.
+- A route, a cell or a line is blank if it has nothing but spaces and invisible characters.
 - An overlap is refused even if both ranges have the same route.
 - 0 is a house number, and is even. Leading zeros and a suffix's case don't count. A number has to
   fit in a signed 64-bit integer.

@@ -6,6 +6,7 @@ import io
 import printf
 import system
 import ./address { Address }
+import ./blank { looks_blank }
 import ./index { Index }
 import ./range_file
 
@@ -65,7 +66,8 @@ fn run(options: Options) -> Bool {
 
   if options.addresses.is_empty() {
     io.stdin().each_line(line => {
-      if not line.trim().is_empty() and not answer(loaded.index, line) { is_clean = false }
+      if line.utf8() is some(text) and looks_blank(text) { return }
+      if not answer(loaded.index, line) { is_clean = false }
     })
   }
 

@@ -1,6 +1,7 @@
 // A range of house numbers on one street, and the route that serves it.
 import unicode
 import ./address { Street }
+import ./blank { looks_blank }
 import ./house_number { HouseNumber, Side, lowest_on }
 
 pub type Parity = odd | even | mixed
@@ -86,9 +87,7 @@ pub fn Range.new(
   }
 
   if last < first { fail :backward }
-  if route.chars.all(char => char.is_space() or unicode.is_default_ignorable(char)) {
-    fail :no_route
-  }
+  if looks_blank(route) { fail :no_route }
 
   range = Range { street, first, last, parity, route }
   if range.lowest(:odd) is none and range.lowest(:even) is none { fail :empty }

@@ -3,6 +3,7 @@
 import csv
 import unicode
 import ./address { Street }
+import ./blank { is_filled, looks_blank }
 import ./house_number { HouseNumber }
 import ./index { Conflict, Index }
 import ./range { InvalidRange, Parity, Range }
@@ -49,12 +50,6 @@ BadFile is Shown {
 // How many rows of a CSV text have anything but spaces and invisible characters in a cell.
 pub spec fn filled_rows(text: [u8]) -> Int {
   csv.table_of(text, ',').count(row => any cell in row { is_filled(cell) })
-}
-
-spec fn is_filled(cell: [u8]) -> Bool {
-  any code in utf8_chars(cell) {
-    not is_blank_char(code) and not unicode.is_default_ignorable_spec(code)
-  }
 }
 
 pub spec fn is_in_the_way(reason: Reason, ranges: [Range]) -> Bool {
@@ -120,7 +115,7 @@ fn next_row(edit reader: csv.Reader) -> Bool fails BadFile {
 
     has_row = reader.next() catch error { fail BadFile.not_csv(error) }
     if not has_row { return false }
-    if reader.row.any(cell => not cell.is_blank()) { return true }
+    if reader.row.any(cell => not looks_blank(cell)) { return true }
   }
 }
 

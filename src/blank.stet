@@ -1,0 +1,26 @@
+// The one meaning of blank, for a route, a row of a file and a line of standard input.
+import unicode
+
+// Whether a text has nothing but spaces and invisible characters. `Str.is_blank` knows only a few
+// of the invisible ones.
+pub fn looks_blank(text: Str) -> Bool {
+  claim result == every char in text.chars { char.is_space() or unicode.is_default_ignorable(char) }
+  claim result == not is_filled(text) by { chars_are_code_points(text) }
+
+  text.chars.all(char => char.is_space() or unicode.is_default_ignorable(char))
+}
+
+// The opposite, for claims about a CSV text, whose cells are given as bytes.
+pub spec fn is_filled(cell: [u8]) -> Bool {
+  any code in utf8_chars(cell) {
+    not is_blank_char(code) and not unicode.is_default_ignorable_spec(code)
+  }
+}
+
+proof fn chars_are_code_points(text: Str) {
+  decreases text.size
+
+  claim utf8_chars(text) == text.chars.remaining().map(char => Int(char))
+
+  if text.size > 0 { chars_are_code_points(text[utf8_width(text[0])..]) }
+}
