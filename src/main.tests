@@ -217,6 +217,18 @@ fn count_replies(texts: [Text]) -> (Int, Int) {
   (replies.stderr.lines().size, replies.stdout.lines().size)
 }
 
+test "a list of addresses isn't taken for one that has no route" with scenarios {
+  with_tool(() => {
+    expected = CommandResult {
+      exit_code: 1,
+      stdout: "7 Main St\u{fffd}8 Main St: not an address such as 12A Main St\n",
+    }
+
+    expect run_command("town.csv", input: "7 Main St\r8 Main St\r") == expected
+    expect run_command("town.csv '7 Main St\n8 Main St'") == expected
+  })
+}
+
 // What's typed, and the line that answers it in the town above.
 table Query    | typed: Str        | reply: Str                                       | is_address: Bool {
   past_the_end | "99Z Main St"     | "99Z Main St: no route"                          | true
