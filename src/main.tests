@@ -268,3 +268,44 @@ test "every address is answered in its turn, every refusal is reported, and the 
     expect run_command("r.csv", input: input) == expected
   })
 }
+
+table LineBreak | written: Str {
+  lf            | "\n"
+  cr            | "\r"
+  vertical_tab  | "\u{b}"
+  form_feed     | "\u{c}"
+  next_line     | "\u{85}"
+  line          | "\u{2028}"
+  paragraph     | "\u{2029}"
+}
+
+type Breaks = List<LineBreak> where 1 <= it.size <= 3
+type BrokenList = List<(Query, Breaks)> where 1 <= it.size <= 4
+
+test "an address is answered if it stands alone, and refused if it's run together with others" (
+  leading: LineBreak?,
+  list: BrokenList,
+) with scenarios {
+  var text: Text = leading?.written else ""
+  var lines: List<List<Query>> = [[]]  // On standard input, a line ends at an LF.
+  for (query, breaks) in list {
+    text.add(query.typed)
+    for line_break in breaks { text.add(line_break.written) }
+    lines[lines.size - 1].push(query)
+    if breaks.has(:lf) { lines.push([]) }
+  }
+
+  with_tool(() => {
+    expect_verdicts(run_command("town.csv", input: text), lines.filter(line => not line.is_empty()))
+    expect_verdicts(run_command("town.csv -- '{text}'"), [list.map(((query, _)) => query)])
+  })
+}
+
+// Each group is what was run together in one line or argument.
+fn expect_verdicts(replies: CommandResult, groups: [List<Query>]) {
+  expected = groups.map(group => if group.size == 1 { group[0] } else { Query.no_number })
+  expect replies.stdout.lines().map(verdict_of) == expected.map(query => verdict_of(query.reply))
+  expect replies.exit_code == if expected.all(query => query.is_address) { 0 } else { 1 }
+}
+
+fn verdict_of(reply: Str) -> Text { reply.cut_last(':').1 else panic("not an answer") }
