@@ -47,4 +47,6 @@ SPEC.md leaves these open. Each has the answer that the program gives today.
   to rule 7.
 - Text that isn't an address, or isn't UTF-8, gets a line that says so on standard output, in its
   turn.
+- A line of standard input ends at LF or CR LF. If a line or an argument has text on both sides of a
+  line break, such as a lone CR, it may be several addresses, so it's "not an address".
 - In an answer, a tab in the address prints as a space, and other control characters as U+FFFD.

@@ -5,6 +5,7 @@ import cli
 import io
 import printf
 import system
+import unicode
 import ./address { Address }
 import ./blank { looks_blank }
 import ./index { Index }
@@ -20,13 +21,25 @@ data Options { file: cli.File, addresses: List<Text> }
 
 Options is cli.Cli { file as "FILE", addresses as "ADDRESS" }
 
+// Several lines may be several addresses, and all but the first number would pass for a street.
+fn read_address(written: [u8]) -> Address? {
+  text = try written.utf8()
+  if unicode.split_where(text, is_line_break).count(line => not looks_blank(line)) > 1 {
+    return none
+  }
+
+  Address.parse(text)
+}
+
+fn is_line_break(char: Char) -> Bool { char is '\n'..='\r' | '\u{85}' | '\u{2028}' | '\u{2029}' }
+
 // Prints one line about an address, and returns false if it isn't one.
 fn answer(index: Index, written: [u8]) -> Bool {
   // Whatever was written, it gets exactly one line.
   claim Console.print.calls.size == 1
   claim before Console.print(line) { not line.bytes.has('\n') and not line.bytes.has('\r') }
 
-  address = if written.utf8() is some(text) { Address.parse(text) } else { none }
+  address = read_address(written)
   verdict: Text = match address {
     some(valid) => if index.route_for(valid) is some(route) { "route {route}" } else { "no route" }
     none => "not an address such as 12A Main St"
