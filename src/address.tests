@@ -21,6 +21,11 @@ test "a Turkish name is the same street in capitals" {
   expect key("Żytnia") != key("Zytnia")  // On any other letter, the dot is an accent.
 }
 
+test "İ counts as I with an accent under it too" {
+  expect key("İ\u{323} St") == key("Ị St")
+  expect key("į\u{307}\u{303} g.") == key("Į\u{303} G.")  // Lithuanian keeps the dot in lower case.
+}
+
 test "other names are other streets" {
   expect key("Main St") != key("Main Street")
   expect key("Main St") != key("N Main St")
