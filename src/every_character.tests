@@ -54,6 +54,19 @@ test "nor does its case" {
   }
 }
 
+test "ı and İ count as I, whatever comes after them" {
+  for char in characters() {
+    expect key("ı{char} St") == key("I{char} St")
+    expect key("İ{char} St") == key("I{char} St")
+  }
+}
+
+test "a dot stays on any other letter, whatever accent is with it" {
+  for char in characters().filter(char => unicode.category(char).label == "Mn") {
+    expect key("Iz{char}\u{307} St") != key("Iz{char} St")
+  }
+}
+
 test "every invisible character is left out, even between a letter and its accent" {
   for char in characters().filter(unicode.is_default_ignorable) {
     expect same_streets("{char}", "")
