@@ -53,14 +53,20 @@ fn fold_case(text: Str) -> Text {
   if text.bytes.is_ascii() { return text.lower_ascii() }
 
   folded = unicode.name_key(text)
-  if not folded.contains("i\u{307}") { return folded }
+  if not folded.contains("\u{307}") { return folded }
 
-  var undotted = ""
-  for char in folded.chars {
-    if char != '\u{307}' or not undotted.ends_with("i") { undotted.push_char(char) }
+  // Other accents may come between the i and its dot.
+  var undotted = "", is_on_i = false
+  for char in unicode.nfd(folded).chars {
+    if not is_accent(char) { is_on_i = char == 'i' }
+    if not (is_on_i and char == '\u{307}') { undotted.push_char(char) }
   }
 
   unicode.nfc(undotted)
+}
+
+fn is_accent(char: Char) -> Bool {
+  unicode.category(char) is :nonspacing_mark | :spacing_mark | :enclosing_mark
 }
 
 // Puts a space between words, except that single letters in a row make one word: "n w" is "nw".
