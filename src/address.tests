@@ -43,6 +43,11 @@ test "a street's key names the same street" (name: Text) {
   if Street.parse(name) is some(street) { expect key(street.key) == street.key }
 }
 
+test "a street keeps its name as it was written" {
+  name = each("Can\u{303}ada Rd", "Cañada Rd", "O’FARRELL  St.", "Ma\u{ad}in St")
+  expect Street.parse(name)?.name == name
+}
+
 test "an address is a number and then a street" {
   address = Address.parse(" 12a\tMain St. ") else panic("not an address")
   expect address.number == HouseNumber { whole: 12, suffix: 'A' }

@@ -1,7 +1,9 @@
 // Tries the rule for street names on every character of Unicode, from both sides: what mustn't make
 // another street, and what must.
 import unicode
-import ./address { Street }
+import ./address { Address, Street }
+import ./range_file { load }
+import ./samples { span }
 
 fn key(name: Str) -> Text { Street.parse(name)?.key else "" }
 
@@ -77,6 +79,17 @@ test "every invisible character is left out, even between a letter and its accen
 test "every kind of space parts words" {
   for char in characters().filter(char => char.is_space()) {
     expect key("{char}N{char}W{char}{char}5th{char}Ave{char}") == "nw 5th ave"
+  }
+}
+
+test "every kind of space ends an address's number, and is trimmed from an address or a cell" {
+  for s in characters().filter(char => char.is_space()) {
+    address = Address.parse("{s}12A{s}{s}Main St{s}") else panic("not an address")
+    expect "{address}" == "12A Main St"
+
+    header = ["street", "first", "last", "parity", "route"].map(cell => "\"{s}{cell}{s}\"")
+    row = ["Main St", "1", "9", "odd", "C1"].map(cell => "\"{s}{cell}{s}\"")
+    expect load("{header.join(",")}\n{row.join(",")}").index.ranges == [span("1", "9", :odd, "C1")]
   }
 }
 

@@ -72,6 +72,10 @@ test "nothing is looked up if the file can't be used" with scenarios {
       stderr: "routes: bare.csv: the first row has no column named street\n",
     }
 
+    write_file("latin1.csv", concat([town, "Ca", [0xf1], "ada Rd,1,9,odd,C4\n"]))
+    expect run_command("latin1.csv '7 Main St'")
+      == CommandResult { exit_code: 2, stderr: "routes: latin1.csv: it isn't UTF-8 text\n" }
+
     expect run_command("").exit_code == 2
     expect run_command("--help").stdout.contains("usage")
   })

@@ -46,3 +46,7 @@ expect_text err 'line 4 is refused: 50 Main St is already in 2-98 even on Main S
 
 expect_exit 2 "$PROGRAM" missing
 expect_text err 'no such file or folder'
+
+# Input that can't be read never passes for a finished batch.
+expect_exit 2 "$PROGRAM" town.csv < .
+expect_text err 'standard input'
