@@ -50,3 +50,14 @@ expect_text err 'no such file or folder'
 # Input that can't be read never passes for a finished batch.
 expect_exit 2 "$PROGRAM" town.csv < .
 expect_text err 'standard input'
+
+# Nor does output that can't be written, whether or not anything was refused.
+head -n 3 town.csv > clean.csv
+for file in clean.csv town.csv; do
+  for address in '7 Main St' 'Main St'; do
+    expect_exit 101 sh -c '"$@" > /dev/full' sh "$PROGRAM" "$file" "$address"
+    expect_text err "standard output"
+    echo "$address" | expect_exit 101 sh -c '"$@" > /dev/full' sh "$PROGRAM" "$file"
+    expect_text err "standard output"
+  done
+done
