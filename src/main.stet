@@ -70,6 +70,10 @@ fn run(options: Options) -> Bool {
     Console.print.calls.size == options.addresses.size
   }
 
+  // A run only succeeds once every answer has been written out.
+  claim if succeeds { Stdout.flush returned :done }
+  claim before Console.print(_) { Stdout.flush never called }
+
   loaded = load_and_report(options.file)
   var is_clean = loaded.refused.is_empty()
   for address in options.addresses {
