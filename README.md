@@ -27,7 +27,8 @@ is reported on standard error, and the other rows still load:
     98 Main St: route C003
 
 It exits with 0 if all was accepted ("no route" is an ordinary answer), with 1 if a row or an address
-was refused, and with 2 if the command line or the file can't be used.
+was refused, and with 2 if the command line, the file or standard input can't be used. If its answers
+can't be written, it exits with 101, or with 141 if their reader has gone, as after `| head`.
 
 ## The rules
 - A house number is digits and at most one letter. 12A is even, and sorts after 12 and before 12B.

@@ -13,6 +13,9 @@ import ./range_file
 
 const something_was_refused: u8 = 1
 const unusable_input: u8 = 2
+const answers_were_lost: u8 = 101  // The runtime has the same code for lost output.
+
+data LostOutput { reason: system.FsError }
 
 // Prints the carrier route for each address, such as "12A Main St". With no ADDRESS, it reads one
 // from each line of standard input. FILE is CSV, with the columns street, first, last, parity (odd,
@@ -88,6 +91,8 @@ fn run(options: Options) -> Bool {
     })
   }
 
+  // The runtime only reports lost output if the exit code would be 0.
+  if Stdout.flush() is :failed(reason) { fail LostOutput { reason } }
   is_clean
 }
 
@@ -97,6 +102,10 @@ fn main() -> u8 {
     match e {
       range_file.BadFile(problem) => complain("{options.file.text()}: {problem}")
       io.Error(error) => complain("{error.unquoted()}")
+      LostOutput(lost) => {
+        complain("{io.Error { path: "standard output", reason: lost.reason }.unquoted()}")
+        return answers_were_lost
+      }
     }
 
     return unusable_input
