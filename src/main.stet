@@ -73,6 +73,9 @@ fn run(options: Options) -> Bool {
     Console.print.calls.size == options.addresses.size
   }
 
+  // The ranges come from the function that reports refusals.
+  claim if succeeds { load_and_report returned _ }
+
   // A run only succeeds once every answer has been written out.
   claim if succeeds { Stdout.flush returned :done }
   claim before Console.print(_) { Stdout.flush never called }
