@@ -9,6 +9,18 @@ SPEC.md leaves these open. Each has the answer that the program gives today.
   README.md, apart from case, the style of an apostrophe, invisible characters or how an accent is
   encoded. Abbreviations aren't expanded, since "St" may be Street or Saint. So "Main St" and
   "Main Street" are two streets, and a file has to keep to one of them.
+- **Should names that only look alike be one street?** They aren't. "Wilkes-Barre St" with a plain
+  hyphen, a non-breaking one or a dash is three streets. So a house can get a route under each, with
+  no conflict. The same goes for full-width letters, and for a stray control character such as NUL,
+  which also passes for a route. They could be matched as apostrophes are, or refused.
+- **May a street or a route have a line break in it?** Yes, as CSV allows. So two stray quotes in one
+  column, such as ditto marks typed by hand, make one cell of the rows between them, and those
+  ranges are lost with no refusal. Refusing such a cell would catch that, and also a name that a
+  spreadsheet has wrapped.
+- **Are invisible characters ignored outside a street's name?** No. One in or before a house number,
+  a parity or a column's name gets it refused, though the message seems to show nothing wrong.
+- **How long may a name be?** There's no limit. Each conflict keeps and prints the range in its way,
+  so 5,000 clashes with a name of 100 KB take 500 MB.
 - **Does one refused range stop the whole file?** No. The earlier range stays, the later one is left
   out whole and reported, lookups go on, and the exit code says that something was refused.
 - **What may a suffix be?** One letter from A to Z. 12AB, 12-A and 12½ are refused.
@@ -49,4 +61,5 @@ SPEC.md leaves these open. Each has the answer that the program gives today.
   turn.
 - A line of standard input ends at LF or CR LF. If a line or an argument has text on both sides of a
   line break, such as a lone CR, it may be several addresses, so it's "not an address".
-- In an answer, a tab in the address prints as a space, and other control characters as U+FFFD.
+- In an answer, a tab in the address prints as a space. Any other control character, line break or
+  direction mark prints as U+FFFD.
