@@ -106,9 +106,9 @@ has the laws.
 It's proved that:
 - When a file loads, its ranges and its refusals add up to the number of its rows, leaving out the
   header and blank rows. Each conflict names a range in the index, and an address that it holds.
-- The command finishes only after it has logged a message for each refused row, and the system has
-  accepted all of its answers. If it was given addresses on its command line, it has by then printed
-  as many lines as there are addresses.
+- If the command's lookups end without an error, it has logged as many messages as there are refused
+  rows, and the system has accepted all of its answers. If it was given addresses on its command
+  line, it has printed as many lines as there are addresses.
 - No address or route can put a line feed or a carriage return into an answer.
 
 Those proofs count rows and lines, and say little about what's in them. These are only tested: which
