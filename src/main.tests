@@ -313,3 +313,59 @@ fn expect_verdicts(replies: CommandResult, groups: [List<Query>]) {
 }
 
 fn verdict_of(reply: Str) -> Text { reply.cut_last(':').1 else panic("not an answer") }
+
+test "ditto marks get their rows refused, and the other rows load" with scenarios {
+  with_tool(() => {
+    expect run_on(
+      ["Main St,2,98,even,\"", "Elm St,1,9,odd,C4", "Elm St,2,8,even,\"", "Oak St,1,9,odd,C5"],
+      "'2 Main St' '1 Elm St' '1 Oak St'",
+    )
+      == CommandResult {
+        exit_code: 1,
+        stdout: "2 Main St: no route\n1 Elm St: no route\n1 Oak St: route C5\n",
+        stderr: "routes: r.csv: line 2 is refused: a quoted cell runs on to line 4\n",
+      }
+  })
+}
+
+test "so do ditto marks in a column of notes, though the header may be wrapped" with scenarios {
+  lines = [
+    "street,first,last,parity,route,\"carrier",
+    "notes\"",
+    "Main St,1,99,odd,C1,\"dog, at gate\"",
+    "Elm St,1,9,odd,C2,\"",
+    "Oak St,1,9,odd,C3,",
+    "Ash St,1,9,odd,C4,\"",
+    "Elm St,1,9,odd,C5,",
+  ]
+
+  with_tool(() => {
+    write_file("r.csv", "{lines.join("\r\n")}\r\n")
+    expect run_command("r.csv '1 Main St' '1 Elm St' '1 Oak St'") == CommandResult {
+      exit_code: 1,
+      stdout: "1 Main St: route C1\n1 Elm St: route C5\n1 Oak St: no route\n",
+      stderr: "routes: r.csv: line 4 is refused: a quoted cell runs on to line 6\n",
+    }
+  })
+}
+
+test "a row that runs on is refused for that first, unless it's blank" with scenarios {
+  with_tool(() => {
+    expect run_on(
+      [
+        "Main St,1,99,odd,C1",
+        "\"",
+        "\",,,,",
+        "\",2,98,even,C2",
+        "Elm St,1,9,odd,\"",
+        "Oak St,1,9,odd,C3",
+      ],
+      "'1 Main St' '2 Main St' '1 Oak St'",
+    )
+      == CommandResult {
+        exit_code: 1,
+        stdout: "1 Main St: route C1\n2 Main St: no route\n1 Oak St: route C3\n",
+        stderr: "routes: r.csv: line 5 is refused: a quoted cell runs on to line 6\n",
+      }
+  })
+}
