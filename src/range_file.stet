@@ -12,6 +12,7 @@ pub data Loaded { index: Index, refused: List<Refusal> }
 pub data Refusal { line: Size, reason: Reason }
 
 pub type Reason =
+  | runs_on(last_line: Size)
   | wrong_cell_count(found: Size, expected: Size)
   | no_street
   | bad_number(Text)
@@ -22,6 +23,7 @@ pub type Reason =
 Refusal is Shown {
   fn text(self) -> Text {
     why = match @reason {
+      :runs_on(last_line) => "a quoted cell runs on to line {last_line}"
       :wrong_cell_count(found, expected) => "expected {expected} cells, but found {found}"
       :no_street => "the street is blank"
       :bad_number(cell) => "\"{cell}\" isn't a house number such as 12 or 12A"
@@ -47,9 +49,18 @@ BadFile is Shown {
   }
 }
 
-// How many rows of a CSV text have anything but spaces and invisible characters in a cell.
-pub spec fn filled_rows(text: [u8]) -> Int {
-  csv.table_of(text, ',').count(row => any cell in row { is_filled(cell) })
+// The rows of a CSV text that have anything but spaces and invisible characters in a cell, each as
+// the number of lines that it takes.
+pub spec fn filled_rows(text: [u8]) -> List<Int> {
+  csv.table_of(text, ',').filter(row => any cell in row { is_filled(cell) }).map(lines_taken)
+}
+
+pub spec fn lines_taken(row: [List<u8>]) -> Int {
+  1 + row.sum(cell => cell.count(byte => byte == '\n'))
+}
+
+pub spec fn lines_named(refusal: Refusal) -> Int {
+  if refusal.reason is :runs_on(last_line) { last_line - refusal.line + 1 } else { 1 }
 }
 
 pub spec fn is_in_the_way(reason: Reason, ranges: [Range]) -> Bool {
@@ -62,9 +73,16 @@ pub spec fn is_in_the_way(reason: Reason, ranges: [Range]) -> Bool {
 // The first row names the columns street, first, last, parity and route, in any order. Of two rows
 // that conflict, the earlier one stays.
 pub fn load(text: Str) -> Loaded fails BadFile {
+  spec rows = filled_rows(csv.without_bom(text, true))
+
   // No row is dropped without a word: after the header, each is accepted or refused.
   claim if succeeds {
-    1 + result.index.ranges.size + result.refused.size == filled_rows(csv.without_bom(text, true))
+    1 + result.index.ranges.size + result.refused.size == rows.size
+  }
+
+  // Nor is a line: a range stands for just one, and the refusals name all the others.
+  claim if succeeds {
+    rows[0] + result.index.ranges.size + result.refused.sum(lines_named) == rows.sum()
   }
 
   // A conflict names a range that's still in the index, and an address that it holds.
@@ -78,8 +96,13 @@ pub fn load(text: Str) -> Loaded fails BadFile {
   var index = Index.new(), refused = List<Refusal>()
   var lines = List<Size>()  // The line that each of the index's ranges came from.
   while next_row(edit reader) {
-    invariant 1 + index.ranges.size + refused.size + filled_rows(reader.remaining())
-      == filled_rows(csv.without_bom(text, true))
+    invariant 1 + index.ranges.size + refused.size + filled_rows(reader.remaining()).size
+      == rows.size
+    invariant rows[0]
+        + index.ranges.size
+        + refused.sum(lines_named)
+        + filled_rows(reader.remaining()).sum()
+      == rows.sum()
     invariant every refusal in refused { is_in_the_way(refusal.reason, index.ranges) }
 
     range = columns.read_range(reader.row) catch reason {
@@ -106,7 +129,11 @@ fn next_row(edit reader: csv.Reader) -> Bool fails BadFile {
   claim reader.separator_byte() == ',' and not reader.is_exact()
   claim if succeeds {
     filled_rows((old reader).remaining())
-      == if result { 1 + filled_rows(reader.remaining()) } else { 0 }
+      == if result {
+        [lines_taken(reader.row.map(cell => cell.bytes))] + filled_rows(reader.remaining())
+      } else {
+        []
+      }
   }
 
   loop {
