@@ -13,10 +13,6 @@ SPEC.md leaves these open. Each has the answer that the program gives today.
   hyphen, a non-breaking one or a dash is three streets. So a house can get a route under each, with
   no conflict. The same goes for full-width letters, and for a stray control character such as NUL,
   which also passes for a route. They could be matched as apostrophes are, or refused.
-- **May a street or a route have a line break in it?** Yes, as CSV allows. So two stray quotes in one
-  column, such as ditto marks typed by hand, make one cell of the rows between them, and those
-  ranges are lost with no refusal. Refusing such a cell would catch that, and also a name that a
-  spreadsheet has wrapped.
 - **Are invisible characters ignored outside a street's name?** No. One in or before a house number,
   a parity or a column's name gets it refused, though the message seems to show nothing wrong.
 - **How long may a name be?** There's no limit. Each conflict keeps and prints the range in its way,
@@ -33,7 +29,9 @@ SPEC.md leaves these open. Each has the answer that the program gives today.
 4. A conflict names a range that's really in the way, and an address that both hold.
 5. A refused range changes nothing, and an accepted one is never lost.
 6. 12A is even, and sorts after 12 and before 12B, in lookups and overlaps alike.
-7. No row of a file and no address is dropped without a word.
+7. No row of a file and no address is dropped without a word. After the header, each line that isn't
+   blank is one loaded range, or is among the lines that a refusal names, unless it's part of a blank
+   row or the whole file is refused.
 8. Initials name the same street with or without periods or spaces between them, in lookups and
    overlaps alike, up to the limit in README.md. No other words are joined.
 
@@ -55,8 +53,10 @@ SPEC.md leaves these open. Each has the answer that the program gives today.
   calls default ignorable, such as a soft hyphen or a zero-width space.
 - A file is UTF-8 CSV. Its first row names the columns, in any order and case, and other columns are
   ignored. A missing or repeated column, or broken quoting, refuses the whole file.
-- Blank rows in a file and blank lines on standard input are skipped. Those are the only exceptions
-  to rule 7.
+- A file's line ends at LF or CR LF. In a quoted cell, a lone CR or another line break is only white
+  space. A row that takes several lines is refused for that before any other reason.
+- Blank rows in a file, even of several lines, and blank lines on standard input are skipped. Those
+  are the only exceptions to rule 7.
 - Text that isn't an address, or isn't UTF-8, gets a line that says so on standard output, in its
   turn.
 - A line of standard input ends at LF or CR LF. If a line or an argument has text on both sides of a

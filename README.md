@@ -44,6 +44,10 @@ can't be written, it exits with 101, or with 141 if their reader has gone, as af
   "N.W. A St" reads as "NWA St", so it isn't "NW A St". Those are two streets, and an overlap between
   them isn't caught.
 - **Abbreviations aren't expanded**, so "Main St" and "Main Street" are different streets.
+- After the header, **a row has to fit on one line of the file.** CSV reads two ditto marks (") as
+  quotes around all the lines between them, so those lines are refused together, as in "line 2 is
+  refused: a quoted cell runs on to line 4". This rule has a limit too: **it also refuses a name or a
+  note that a spreadsheet has wrapped,** in any column.
 
 NOTES.md has the reasons, and the finer points.
 
@@ -105,7 +109,9 @@ has the laws.
 ### Files and the command
 It's proved that:
 - When a file loads, its ranges and its refusals add up to the number of its rows, leaving out the
-  header and blank rows. Each conflict names a range in the index, and an address that it holds.
+  header and blank rows. Its ranges, at one line each, and the lines that its refusals name add up
+  to the number of lines that those rows take.
+- Each conflict names a range in the index, and an address that it holds.
 - If the command's lookups end without an error, it has logged as many messages as there are refused
   rows, and the system has accepted all of its answers. If it was given addresses on its command
   line, it has printed as many lines as there are addresses.

@@ -2,7 +2,7 @@
 // another street, and what must.
 import unicode
 import ./address { Address, Street }
-import ./range_file { load }
+import ./range_file { Refusal, load }
 import ./samples { span }
 
 fn key(name: Str) -> Text { Street.parse(name)?.key else "" }
@@ -89,7 +89,13 @@ test "every kind of space ends an address's number, and is trimmed from an addre
 
     header = ["street", "first", "last", "parity", "route"].map(cell => "\"{s}{cell}{s}\"")
     row = ["Main St", "1", "9", "odd", "C1"].map(cell => "\"{s}{cell}{s}\"")
-    expect load("{header.join(",")}\n{row.join(",")}").index.ranges == [span("1", "9", :odd, "C1")]
+    loaded = load("{header.join(",")}\n{row.join(",")}")
+    if s == '\n' {
+      // The header may take several lines, but a row may not.
+      expect loaded.refused == [Refusal { line: 12, reason: :runs_on(22) }]
+    } else {
+      expect loaded.index.ranges == [span("1", "9", :odd, "C1")]
+    }
   }
 }
 

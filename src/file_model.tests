@@ -5,13 +5,15 @@ import ./range_file { load }
 import ./samples { at }
 
 // `line_breaks` counts those inside the cell.
-table Road    | cell: Str         | name: Str     | street: Int | line_breaks: Int {
-  main_st     | "Main St"         | "Main St"     | 1           | 0
-  main_padded | " MAIN ST. "      | "MAIN ST."    | 1           | 0
-  main_quoted | "\"Main, St\""    | "Main, St"    | 1           | 0
-  main_folded | "\"Main\n\nSt\""  | "Main\n\nSt"  | 1           | 2
-  nw          | "NW 5th"          | "NW 5th"      | 2           | 0
-  n_w         | "\"N.W.\r\n5th\"" | "N.W.\r\n5th" | 2           | 1
+table Road     | cell: Str         | name: Str     | street: Int | line_breaks: Int {
+  main_st      | "Main St"         | "Main St"     | 1           | 0
+  main_padded  | " MAIN ST. "      | "MAIN ST."    | 1           | 0
+  main_quoted  | "\"Main, St\""    | "Main, St"    | 1           | 0
+  main_folded  | "\"Main\n\nSt\""  | "Main\n\nSt"  | 1           | 2
+  main_with_cr | "\"Main\rSt\""    | "Main\rSt"    | 1           | 0
+  nw           | "NW 5th"          | "NW 5th"      | 2           | 0
+  n_w          | "N.W. 5th"        | "N.W. 5th"    | 2           | 0
+  n_w_folded   | "\"N.W.\r\n5th\"" | "N.W.\r\n5th" | 2           | 1
 }
 
 table Sides | cell: Str | has_odd: Bool | has_even: Bool {
@@ -58,8 +60,10 @@ type Row =
   | flawed(Flaw)
   | only_a_note
   | short
+  | short_and_folded
   | blank_line
   | blank_cells
+  | blank_and_folded
 
 type Column = Int where 0 <= it < 6
 data Layout { swaps: List<(Column, Column)>, has_crlf: Bool, has_bom: Bool, has_last_break: Bool }
@@ -96,6 +100,10 @@ type Model {
 
 fn Model.refuse(edit self, line: Int, why: Str) { @refused.push("line {line} is refused: {why}") }
 
+fn Model.refuse_lines(edit self, first: Int, last: Int) {
+  @refuse(first, "a quoted cell runs on to line {last}")
+}
+
 fn Model.offer(edit self, line: Int, span: Span, route: Str) {
   if span.last() < span.first { return @refuse(line, "the first number is after the last") }
   if span.houses().is_empty() {
@@ -120,11 +128,16 @@ fn Model.offer(edit self, line: Int, span: Span, route: Str) {
 
 fn add_span(edit file: File, edit model: Model, span: Span, note: Str) {
   route = "C{file.line % 4}"  // Some overlaps are on the same route, and most aren't.
-  model.offer(file.line, span, route)
+  line_breaks = span.road.line_breaks + note.count("\n")
+  if line_breaks == 0 {
+    model.offer(file.line, span, route)
+  } else {
+    model.refuse_lines(file.line, file.line + line_breaks)
+  }
 
   first = "{if span.has_leading_zero { " 0" } else { "" }}{written(span.first).lower_ascii()}"
   file.add_cells([span.road.cell, first, written(span.last()), span.sides.cell, " {route} ", note])
-  file.line += span.road.line_breaks
+  file.line += line_breaks
 }
 
 fn add_row(edit file: File, edit model: Model, row: Row) {
@@ -132,7 +145,6 @@ fn add_row(edit file: File, edit model: Model, row: Row) {
     :range(span) => add_span(edit file, edit model, span, "")
     :range_with_long_note(span) => {
       add_span(edit file, edit model, span, "\"Not a \"\"row\"\":\nMain St,0,99,mixed,C9,\"")
-      file.line += 1
     }
     // Without its flaw this range would take all of Main St, so any trace of it would show.
     :flawed(flaw) => {
@@ -149,8 +161,18 @@ fn add_row(edit file: File, edit model: Model, row: Row) {
       model.refuse(file.line, "expected 6 cells, but found 1")
       file.add_line("# Main St")
     }
+    :short_and_folded => {
+      model.refuse_lines(file.line, file.line + 2)
+      file.add_line("\"")
+      file.add_line("Main St")
+      file.add_line("\"")
+    }
     :blank_line => file.add_line("")
     :blank_cells => file.add_line(" ,\t,\"\"")
+    :blank_and_folded => {
+      file.add_line(",\"")
+      file.add_line("\",")
+    }
   }
 }
 

@@ -55,9 +55,12 @@ test "a conflict is named, and the earlier range keeps its addresses" with scena
 
 test "a line break in a route can't forge an answer" with scenarios {
   with_tool(() => {
-    write_file("odd.csv", town + "Elm St,1,9,odd,\"C4\n3 Elm St: no route\"\n")
+    write_file("odd.csv", town + "Elm St,1,9,odd,\"C4\r3 Elm St: no route\"\n")
     expect run_command("odd.csv '1 Elm St'").stdout
       == "1 Elm St: route C4\u{fffd}3 Elm St: no route\n"
+
+    write_file("odd.csv", town + "Elm St,1,9,odd,\"C4\n3 Elm St: no route\"\n")
+    expect run_command("odd.csv '1 Elm St'").stdout == "1 Elm St: no route\n"
   })
 }
 

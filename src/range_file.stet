@@ -105,7 +105,7 @@ pub fn load(text: Str) -> Loaded fails BadFile {
       == rows.sum()
     invariant every refusal in refused { is_in_the_way(refusal.reason, index.ranges) }
 
-    range = columns.read_range(reader.row) catch reason {
+    range = columns.read_range(reader.row, reader.line) catch reason {
       refused.push(Refusal { line: reader.line, reason })
       continue
     }
@@ -166,7 +166,17 @@ fn find_column(names: [Text], name: Str) -> Size fails BadFile {
   names.find_where(other => other == name) else fail :missing_column(name)
 }
 
-fn Columns.read_range(self, row: [Text]) -> Range fails Reason {
+fn Columns.read_range(self, row: [Text], line: Size) -> Range fails Reason {
+  spec taken = lines_taken(row.map(cell => cell.bytes))
+
+  claim if succeeds { taken == 1 }
+  claim if fails reason { lines_named(Refusal { line, reason }) == taken }
+  claim never fails :conflict(_, _)
+
+  // Two ditto marks make one cell of the lines between them, which may have been meant as rows.
+  line_breaks = row.sum(cell => cell.count("\n"))
+  if line_breaks > 0 { fail :runs_on(line + line_breaks) }
+
   if row.size != @count { fail :wrong_cell_count(row.size, @count) }
 
   street = Street.parse(row[@street]) else fail :no_street
