@@ -372,3 +372,31 @@ test "a row that runs on is refused for that first, unless it's blank" with scen
       }
   })
 }
+
+test "a house has one route, whichever hyphen its street has" with scenarios {
+  queries = [
+    ("51 Wilkes\u{2013}Barre St", "route C1"),
+    ("3 WILKES\u{2014}BARRE ST", "route C1"),
+    ("4 Wilkes-Barre St", "route C3"),
+    ("6 Wilkes\u{2212}Barre St", "route C3"),
+    ("101 Wilkes\u{2013}Barre St", "no route"),
+    ("3 Wilkes Barre St", "no route"),
+    ("3 WilkesBarre St", "no route"),
+  ]
+
+  with_tool(() => {
+    expect run_on(
+      [
+        "Wilkes-Barre St,1,99,odd,C1",
+        "Wilkes\u{2013}Barre St,51,149,odd,C2",
+        "Wilkes\u{2011}Barre St,2,98,even,C3",
+      ],
+      input: queries.map(((typed, _)) => "{typed}\n").join(""),
+    )
+      == CommandResult {
+        exit_code: 1,
+        stdout: queries.map(((typed, verdict)) => "{typed}: {verdict}\n").join(""),
+        stderr: "routes: r.csv: line 3 is refused: 51 Wilkes\u{2013}Barre St is already in 1-99 odd on Wilkes-Barre St (route C1), from line 2\n",
+      }
+  })
+}
