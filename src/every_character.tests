@@ -105,6 +105,15 @@ test "every style of apostrophe is the same, and isn't left out" {
   for char in apostrophes.chars { expect key("O{char}Farrell St") == "o'farrell st" }
 }
 
+const hyphens = "\u{2010}\u{2011}\u{2012}\u{2013}\u{2014}\u{2015}\u{2212}\u{ff0d}"
+
+test "every style of hyphen is the plain one, and isn't left out" {
+  for char in hyphens.chars {
+    expect same_streets("{char}", "-")
+    expect key("Cañada{char}Barre St") == "cañada-barre st"
+  }
+}
+
 // The other side of the rule. It would be easy to pass the tests above by giving every name one
 // key.
 test "any other character stays in the name, and only loses its case" {
@@ -115,5 +124,5 @@ test "any other character stays in the name, and only loses its case" {
     if key("10{char}5") != kept { changed.push_char(char) }
   }
 
-  expect changed == ",.`´İıŉʻʼ\u{1fef}\u{1ffd}‘’‛′＇"
+  expect changed.char_list() == ",.`´İıŉʻʼ\u{1fef}\u{1ffd}‘’‛′＇{hyphens}".char_list().sorted()
 }

@@ -8,11 +8,16 @@ spec fn counts_as(char: Char) -> [u8] {
   if unicode.is_default_ignorable(char) { return "" }
   if char is '.' | ',' or char.is_space() { return " " }
   if is_apostrophe(char) { return "'" }
+  if is_hyphen(char) { return "-" }
   if char == 'ŉ' { "'n" } else if char == 'ı' { "i" } else { "{char}" }
 }
 
 pub spec fn is_apostrophe(char: Char) -> Bool {
   char is '\'' | '‘' | '’' | '‛' | '′' | '＇' | 'ʼ' | 'ʻ' | '`' | '´' | '\u{1fef}' | '\u{1ffd}'
+}
+
+pub spec fn is_hyphen(char: Char) -> Bool {
+  char is '-' | '\u{2010}'..='\u{2015}' | '\u{2212}' | '\u{ff0d}'
 }
 
 // Whether a name has only ASCII once it's cleaned. Any other name needs Unicode's tables for its
@@ -38,8 +43,8 @@ spec fn spaced(words: [List<u8>]) -> [u8] {
     + last
 }
 
-// In any name, an invisible character can be left out, an apostrophe can be the plain one, and a
-// period, a comma or any kind of space can be a plain space. It's still the same street.
+// In any name, an invisible character can be left out, an apostrophe or a hyphen can be the plain
+// one, and a period, a comma or any kind of space can be a plain space. It's still the same street.
 pub proof fn typing_never_makes_another_street(
   name: Str,
   other: Str,
@@ -53,10 +58,12 @@ pub proof fn typing_never_makes_another_street(
 
   claim if unicode.is_default_ignorable(char) and other == "{before}{after}" { is_same }
   claim if is_apostrophe(char) and other == "{before}'{after}" { is_same }
+  claim if is_hyphen(char) and other == "{before}-{after}" { is_same }
   claim if (char is '.' | ',' or char.is_space()) and other == "{before} {after}" { is_same }
 
   cleaned_around(name, before, char, after)
   if other == "{before}'{after}" { cleaned_around(other, before, '\'', after) }
+  if other == "{before}-{after}" { cleaned_around(other, before, '-', after) }
   if other == "{before} {after}" { cleaned_around(other, before, ' ', after) }
   if cleaned_form(name) == cleaned_form(other) { same_when_cleaned(name, other) }
 }
@@ -64,7 +71,7 @@ pub proof fn typing_never_makes_another_street(
 // The three laws below are about plain names, and this says which names they take in.
 pub proof fn ascii_names_are_covered(name: Str) {
   require every char in name.chars {
-    Int(char) < 128 or char.is_space() or is_apostrophe(char) or unicode.is_default_ignorable(char)
+    Int(char) < 128 or char.is_space() or is_apostrophe(char) or is_hyphen(char) or unicode.is_default_ignorable(char)
   }
 
   claim is_plain(name)
