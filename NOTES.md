@@ -6,13 +6,12 @@ SPEC.md leaves these open. Each has the answer that the program gives today.
 - **Does a range that ends at 12 include 12A?** No. A range holds exactly the numbers that sort
   between its ends, so 12 and 12A can go to different routes. To take in every suffix, end it at 12Z.
 - **When are two street names the same?** When they have the same words, by the owner's rule in
-  README.md, apart from case, the style of an apostrophe, invisible characters or how an accent is
-  encoded. Abbreviations aren't expanded, since "St" may be Street or Saint. So "Main St" and
-  "Main Street" are two streets, and a file has to keep to one of them.
-- **Should names that only look alike be one street?** They aren't. "Wilkes-Barre St" with a plain
-  hyphen, a non-breaking one or a dash is three streets. So a house can get a route under each, with
-  no conflict. The same goes for full-width letters, and for a stray control character such as NUL,
-  which also passes for a route. They could be matched as apostrophes are, or refused.
+  README.md, apart from case, the style of an apostrophe or a hyphen, invisible characters or how an
+  accent is encoded. Abbreviations aren't expanded, since "St" may be Street or Saint. So "Main St"
+  and "Main Street" are two streets, and a file has to keep to one of them.
+- **Should names that only look alike be one street?** They aren't, if one has full-width letters or
+  a stray control character such as NUL, which also passes for a route. So a house can get a route
+  under each, with no conflict. They could be matched as apostrophes are, or refused.
 - **Are invisible characters ignored outside a street's name?** No. One in or before a house number,
   a parity or a column's name gets it refused, though the message seems to show nothing wrong.
 - **How long may a name be?** There's no limit. Each conflict keeps and prints the range in its way,
@@ -34,6 +33,7 @@ SPEC.md leaves these open. Each has the answer that the program gives today.
    row or the whole file is refused.
 8. Initials name the same street with or without periods or spaces between them, in lookups and
    overlaps alike, up to the limit in README.md. No other words are joined.
+9. The style of a hyphen never changes which house is meant, in lookups and overlaps alike.
 
 ## Other rules
 - A range's ends needn't have its parity, so 100 to 199 can be given as odd and again as even.
@@ -51,6 +51,8 @@ SPEC.md leaves these open. Each has the answer that the program gives today.
 - The styles of apostrophe are ' ‘ ’ ‛ ′ ＇ ʼ ´, the backtick and the Hawaiian ʻokina. An apostrophe
   still counts, so "O'Farrell" isn't "OFarrell". The invisible characters are those that Unicode
   calls default ignorable, such as a soft hyphen or a zero-width space.
+- The styles of hyphen are the plain one, U+2010 to U+2015, the minus sign U+2212 and the full-width
+  U+FF0D. The soft hyphen isn't one, since it's invisible.
 - A file is UTF-8 CSV. Its first row names the columns, in any order and case, and other columns are
   ignored. A missing or repeated column, or broken quoting, refuses the whole file.
 - A file's line ends at LF or CR LF. In a quoted cell, a lone CR or another line break is only white

@@ -40,9 +40,11 @@ can't be written, it exits with 101, or with 141 if their reader has gone, as af
   name. So "N.W.", "N. W.", "N W" and "NW" are the same, and "K St N.E." is "K St NE".
 - Nothing else is joined. "N Ash St" isn't "Nash St", "10.5 Mile Rd" isn't "105 Mile Rd", and a house
   number's suffix is no part of the street. Answers and conflicts show names as they were written.
-- The rule has a limit: **initials that are written apart take in a single letter beside them.**
-  "N.W. A St" reads as "NWA St", so it isn't "NW A St". Those are two streets, and an overlap between
-  them isn't caught.
+- A dash, a minus sign or another style of hyphen counts as the plain hyphen. A hyphen still counts,
+  so "Wilkes–Barre St" is "Wilkes-Barre St", but isn't "Wilkes Barre St" or "WilkesBarre St".
+- The rule for initials has a limit: **initials that are written apart take in a single letter beside
+  them.** "N.W. A St" reads as "NWA St", so it isn't "NW A St". Those are two streets, and an overlap
+  between them isn't caught.
 - **Abbreviations aren't expanded**, so "Main St" and "Main Street" are different streets.
 - After the header, **a row has to fit on one line of the file.** CSV reads two ditto marks (") as
   quotes around all the lines between them, so those lines are refused together, as in "line 2 is
@@ -92,8 +94,8 @@ a model that lists every house.
 
 ### Street names
 For every name, it's proved that none of these makes another street: an invisible character, another
-of the apostrophes that NOTES.md lists, or a period, a comma or an unusual space in place of a
-space.
+of the apostrophes or hyphens that NOTES.md lists, or a period, a comma or an unusual space in place
+of a space.
 
 For names that are in ASCII, apart from those characters, it's also proved that:
 - Names with the same words are the same street, whatever their case and spacing.

@@ -38,6 +38,8 @@ fn clean(name: Str) -> Text {
       // Unicode takes these for other ways to write ` and ´, and the last for ʼ and then n.
       '\u{1fef}' | '\u{1ffd}' => cleaned.push('\'')
       'ŉ' => cleaned.add("'n")
+      // These are the other hyphens, the dashes and the minus sign.
+      '\u{2010}'..='\u{2015}' | '\u{2212}' | '\u{ff0d}' => cleaned.push('-')
       'ı' => cleaned.push('i')  // Both are I in capitals.
       _ if char.is_space() => cleaned.push(' ')
       else => if not unicode.is_default_ignorable(char) { cleaned.push_char(char) }

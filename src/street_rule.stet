@@ -71,7 +71,11 @@ pub proof fn typing_never_makes_another_street(
 // The three laws below are about plain names, and this says which names they take in.
 pub proof fn ascii_names_are_covered(name: Str) {
   require every char in name.chars {
-    Int(char) < 128 or char.is_space() or is_apostrophe(char) or is_hyphen(char) or unicode.is_default_ignorable(char)
+    Int(char) < 128
+      or char.is_space()
+      or is_apostrophe(char)
+      or is_hyphen(char)
+      or unicode.is_default_ignorable(char)
   }
 
   claim is_plain(name)
