@@ -400,3 +400,37 @@ test "a house has one route, whichever hyphen its street has" with scenarios {
       }
   })
 }
+
+test "invisible characters get no column, number, parity or address refused" with scenarios {
+  lines = [
+    "street,\u{200b}first,last,par\u{ad}ity,route",
+    "Main St,\u{200e}1,9\u{2060}9,odd,C1",
+    "Main St,2,12\u{200b}A \u{200b},even\u{200b},C2",
+  ]
+
+  with_tool(() => {
+    write_file("r.csv", "{lines.join("\n")}\n")
+    expect run_command(
+      "r.csv",
+      input: "7\u{200b} Main St\n\u{200b} 99 Main St\n1\u{2060}2a Main St\n12B Main St\n",
+    )
+      == CommandResult {
+        stdout: "7\u{200b} Main St: route C1\n\u{200b} 99 Main St: route C1\n1\u{2060}2a Main St: route C2\n12B Main St: no route\n",
+      }
+  })
+}
+
+test "an invisible character hides no conflict, and parts no number from its street"
+    with scenarios {
+  with_tool(() => {
+    expect run_on(
+      ["Main St,1,99,odd,C1", "Main St,\u{200b}51,149,\u{200b}odd,C2"],
+      input: "7\u{200b}Main St\n101 Main St\n",
+    )
+      == CommandResult {
+        exit_code: 1,
+        stdout: "7\u{200b}Main St: not an address such as 12A Main St\n101 Main St: no route\n",
+        stderr: "routes: r.csv: line 3 is refused: 51 Main St is already in 1-99 odd on Main St (route C1), from line 2\n",
+      }
+  })
+}
