@@ -12,8 +12,6 @@ SPEC.md leaves these open. Each has the answer that the program gives today.
 - **Should names that only look alike be one street?** They aren't, if one has full-width letters or
   a stray control character such as NUL, which also passes for a route. So a house can get a route
   under each, with no conflict. They could be matched as apostrophes are, or refused.
-- **Are invisible characters ignored outside a street's name?** No. One in or before a house number,
-  a parity or a column's name gets it refused, though the message seems to show nothing wrong.
 - **How long may a name be?** There's no limit. Each conflict keeps and prints the range in its way,
   so 5,000 clashes with a name of 100 KB take 500 MB.
 - **Does one refused range stop the whole file?** No. The earlier range stays, the later one is left
@@ -33,7 +31,8 @@ SPEC.md leaves these open. Each has the answer that the program gives today.
    row or the whole file is refused.
 8. Initials name the same street with or without periods or spaces between them, in lookups and
    overlaps alike, up to the limit in README.md. No other words are joined.
-9. The style of a hyphen never changes which house is meant, in lookups and overlaps alike.
+9. Neither the style of a hyphen nor an invisible character changes which house is meant, in lookups
+   and overlaps alike.
 
 ## Other rules
 - A range's ends needn't have its parity, so 100 to 199 can be given as odd and again as even.
@@ -54,7 +53,8 @@ SPEC.md leaves these open. Each has the answer that the program gives today.
 - The styles of hyphen are the plain one, U+2010 to U+2015, the minus sign U+2212 and the full-width
   U+FF0D. The soft hyphen isn't one, since it's invisible.
 - A file is UTF-8 CSV. Its first row names the columns, in any order and case, and other columns are
-  ignored. A missing or repeated column, or broken quoting, refuses the whole file.
+  ignored. A missing or repeated column, or broken quoting, refuses the whole file. Anything between
+  a cell's quotes and the comma beside them is broken quoting, even an invisible character.
 - A file's line ends at LF or CR LF. In a quoted cell, a lone CR or another line break is only white
   space. A row that takes several lines is refused for that before any other reason.
 - Blank rows in a file, even of several lines, and blank lines on standard input are skipped. Those

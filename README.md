@@ -45,6 +45,9 @@ can't be written, it exits with 101, or with 141 if their reader has gone, as af
 - The rule for initials has a limit: **initials that are written apart take in a single letter beside
   them.** "N.W. A St" reads as "NWA St", so it isn't "NW A St". Those are two streets, and an overlap
   between them isn't caught.
+- Invisible characters, such as a zero-width space, are ignored in an address, a street's name, a
+  file's first, last and parity cells, and a column's name. So one doesn't part a number from its
+  street. Of the library's readers, only `HouseNumber.parse` refuses them.
 - **Abbreviations aren't expanded**, so "Main St" and "Main Street" are different streets.
 - After the header, **a row has to fit on one line of the file.** CSV reads two ditto marks (") as
   quotes around all the lines between them, so those lines are refused together, as in "line 2 is

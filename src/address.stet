@@ -2,6 +2,7 @@
 part street_rule
 
 import unicode
+import ./blank { shows_nothing, without_invisibles }
 import ./house_number { HouseNumber }
 
 pub type Street {
@@ -93,8 +94,13 @@ Address is Shown {
 }
 
 // Reads a house number and then a street, as in "12A Main St". The number ends at the first space,
-// so "12 A St" is number 12 on A St.
+// so "12 A St" is number 12 on A St. Invisible characters are ignored, but stay in the street's
+// name.
 pub fn Address.parse(text: Str) -> Address? {
-  (number, street) = unicode.split_prefix_where(unicode.trim(text), char => not char.is_space())
-  Address { number: try HouseNumber.parse(number), street: try Street.parse(street) }
+  (_, rest) = unicode.split_prefix_where(text, shows_nothing)
+  (number, street) = unicode.split_prefix_where(rest, char => not char.is_space())
+  Address {
+    number: try HouseNumber.parse(without_invisibles(number)),
+    street: try Street.parse(street),
+  }
 }

@@ -1,4 +1,5 @@
-// The one meaning of blank, for a route, a row of a file and a line of standard input.
+// Characters that nobody can see, and the one meaning of blank, for a route, a row of a file and a
+// line of standard input.
 import unicode
 
 // Whether a text has nothing but spaces and invisible characters. `Str.is_blank` knows only a few
@@ -7,7 +8,7 @@ pub fn looks_blank(text: Str) -> Bool {
   claim result == every char in text.chars { char.is_space() or unicode.is_default_ignorable(char) }
   claim result == not is_filled(text) by { chars_are_code_points(text) }
 
-  text.chars.all(char => char.is_space() or unicode.is_default_ignorable(char))
+  text.chars.all(shows_nothing)
 }
 
 // The opposite, for claims about a CSV text, whose cells are given as bytes.
@@ -23,4 +24,17 @@ proof fn chars_are_code_points(text: Str) {
   claim utf8_chars(text) == text.chars.remaining().map(char => Int(char))
 
   if text.size > 0 { chars_are_code_points(text[utf8_width(text[0])..]) }
+}
+
+pub fn shows_nothing(char: Char) -> Bool { char.is_space() or unicode.is_default_ignorable(char) }
+
+pub fn without_invisibles(text: Str) -> Text {
+  if text.bytes.is_ascii() { return text }
+
+  var visible = ""
+  for char in text.chars {
+    if not unicode.is_default_ignorable(char) { visible.push_char(char) }
+  }
+
+  visible
 }

@@ -3,7 +3,7 @@
 import csv
 import unicode
 import ./address { Street }
-import ./blank { is_filled, looks_blank }
+import ./blank { is_filled, looks_blank, without_invisibles }
 import ./house_number { HouseNumber }
 import ./index { Conflict, Index }
 import ./range { InvalidRange, Parity, Range }
@@ -150,7 +150,7 @@ fn next_row(edit reader: csv.Reader) -> Bool fails BadFile {
 type Columns { street: Size, first: Size, last: Size, parity: Size, route: Size, count: Size }
 
 fn Columns.of_header(header: [Text]) -> Columns fails BadFile {
-  names = header.map(cell => unicode.name_key(cell))
+  names = header.map(cell => keyword(cell))
   Columns {
     street: find_column(names, "street"),
     first: find_column(names, "first"),
@@ -182,12 +182,15 @@ fn Columns.read_range(self, row: [Text], line: Size) -> Range fails Reason {
   street = Street.parse(row[@street]) else fail :no_street
   first = read_number(row[@first])
   last = read_number(row[@last])
-  parity = Parity.from_name(unicode.name_key(row[@parity])) else fail :bad_parity(row[@parity])
+  parity = Parity.from_name(keyword(row[@parity])) else fail :bad_parity(row[@parity])
   Range.new(street, first, last, parity, unicode.trim(row[@route])) catch problem {
     fail Reason.invalid(problem)
   }
 }
 
 fn read_number(cell: Str) -> HouseNumber fails Reason {
-  HouseNumber.parse(unicode.trim(cell)) else fail :bad_number(cell)
+  HouseNumber.parse(unicode.trim(without_invisibles(cell))) else fail :bad_number(cell)
 }
+
+// The word that a column's name or a parity's cell stands for.
+fn keyword(cell: Str) -> Text { unicode.name_key(without_invisibles(cell)) }
