@@ -434,3 +434,32 @@ test "an invisible character hides no conflict, and parts no number from its str
       }
   })
 }
+
+test "a control character gets a street or an address refused, unless it's a space" with scenarios {
+  with_tool(() => {
+    expect run_on(
+      ["Main\u{0} St,1,9,odd,C1", "Main\tSt,1,9,odd,C2"],
+      input: "1 Main St\n1 Main\u{0} St\n",
+    )
+      == CommandResult {
+        exit_code: 1,
+        stdout: "1 Main St: route C2\n1 Main\u{fffd} St: not an address such as 12A Main St\n",
+        stderr: "routes: r.csv: line 2 is refused: the street has a control character\n",
+      }
+  })
+}
+
+test "a control character gets a route refused" with scenarios {
+  why = "the route has a control character"
+  with_tool(() => {
+    expect run_on(
+      ["Elm St,1,9,odd,\u{0}", "Elm St,1,9,odd,C1\u{7f}", "Elm St,1,9,odd,C2"],
+      "'1 Elm St'",
+    )
+      == CommandResult {
+        exit_code: 1,
+        stdout: "1 Elm St: route C2\n",
+        stderr: "routes: r.csv: line 2 is refused: {why}\nroutes: r.csv: line 3 is refused: {why}\n",
+      }
+  })
+}
