@@ -2,13 +2,14 @@
 part street_rule
 
 import unicode
-import ./blank { shows_nothing, without_invisibles }
+import ./blank { is_control_free, shows_nothing, without_invisibles }
 import ./house_number { HouseNumber }
 
 pub type Street {
   pub readonly name: Text,  // The name as it was written, for messages.
   pub readonly key: Text,   // Two names are the same street if their keys are equal.
 }
+  claim is_control_free(@name)
 
 // Returns none if nothing is left of the name once spaces and punctuation are set aside.
 pub fn Street.parse(name: Str) -> Street? {

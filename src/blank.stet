@@ -38,3 +38,10 @@ pub fn without_invisibles(text: Str) -> Text {
 
   visible
 }
+
+// Whether a text is free of control characters, other than those that are white space.
+pub spec fn is_control_free(text: Str) -> Bool {
+  every char in text.chars {
+    char.is_space() or not (Int(char) <= 0x1f or 0x7f <= Int(char) <= 0x9f)
+  }
+}

@@ -114,6 +114,26 @@ test "every style of hyphen is the plain one, and isn't left out" {
   }
 }
 
+fn is_refused_control(char: Char) -> Bool {
+  unicode.category(char).label == "Cc" and not char.is_space()
+}
+
+test "a street, an address or a route is refused exactly when it has a control character" {
+  for char in characters() {
+    for name in ["{char}Main St", "Ma{char}in St", "Main St{char}"] {
+      is_accepted = not is_refused_control(char)
+      expect (Street.parse(name) is not none) == is_accepted
+      expect (Address.parse("7 {name}") is not none) == is_accepted
+      expect is_route(name) == is_accepted
+    }
+  }
+}
+
+fn is_route(name: Str) -> Bool {
+  _ = span("1", "9", :odd, route: name) catch _ { return false }
+  true
+}
+
 // The other side of the rule. It would be easy to pass the tests above by giving every name one
 // key.
 test "any other character stays in the name, and only loses its case" {

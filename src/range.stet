@@ -1,7 +1,7 @@
 // A range of house numbers on one street, and the route that serves it.
 import unicode
 import ./address { Street }
-import ./blank { looks_blank }
+import ./blank { is_control_free, looks_blank }
 import ./house_number { HouseNumber, Side, lowest_on }
 
 pub type Parity = odd | even | mixed
@@ -20,6 +20,7 @@ pub type Range {
   pub readonly parity: Parity,
   pub readonly route: Text,
 }
+  claim is_control_free(@route)
 
 Range is Shown {
   fn text(self) -> Text {
