@@ -9,9 +9,7 @@ SPEC.md leaves these open. Each has the answer that the program gives today.
   README.md, apart from case, the style of an apostrophe or a hyphen, invisible characters or how an
   accent is encoded. Abbreviations aren't expanded, since "St" may be Street or Saint. So "Main St"
   and "Main Street" are two streets, and a file has to keep to one of them.
-- **Should names that only look alike be one street?** They aren't, if one has full-width letters or
-  a stray control character such as NUL, which also passes for a route. So a house can get a route
-  under each, with no conflict. They could be matched as apostrophes are, or refused.
+- **Should names that only look alike be one street?** They aren't, if one has full-width letters.
 - **How long may a name be?** There's no limit. Each conflict keeps and prints the range in its way,
   so 5,000 clashes with a name of 100 KB take 500 MB.
 - **Does one refused range stop the whole file?** No. The earlier range stays, the later one is left
@@ -33,10 +31,13 @@ SPEC.md leaves these open. Each has the answer that the program gives today.
    overlaps alike, up to the limit in README.md. No other words are joined.
 9. Neither the style of a hyphen nor an invisible character changes which house is meant, in lookups
    and overlaps alike.
+10. No street and no route has a control character, other than white space.
 
 ## Other rules
 - A range's ends needn't have its parity, so 100 to 199 can be given as odd and again as even.
 - A range is refused if it's backward, holds no address (odd from 12 to 12), or has a blank route.
+- The control characters are U+0000 to U+001F and U+007F to U+009F. Of those, U+0009 to U+000D and
+  U+0085 are white space. Any other is reported where a blank street or route would be.
 - A route, a cell or a line is blank if it has nothing but spaces and invisible characters.
 - An overlap is refused even if both ranges have the same route.
 - 0 is a house number, and is even. Leading zeros and a suffix's case don't count. A number has to

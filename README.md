@@ -49,6 +49,8 @@ can't be written, it exits with 101, or with 141 if their reader has gone, as af
   file's first, last and parity cells, and a column's name. So one doesn't part a number from its
   street. Of the library's readers, only `HouseNumber.parse` refuses them.
 - **Abbreviations aren't expanded**, so "Main St" and "Main Street" are different streets.
+- A street or a route with a control character that isn't white space, such as NUL, is refused. An
+  address that has one is "not an address".
 - After the header, **a row has to fit on one line of the file.** CSV reads two ditto marks (") as
   quotes around all the lines between them, so those lines are refused together, as in "line 2 is
   refused: a quoted cell runs on to line 4". This rule has a limit too: **it also refuses a name or a
@@ -82,8 +84,10 @@ same key, which the next section covers.
   one letter. It gets their value, and a printed one reads back the same.
 - Houses sort by their number. A suffixed one is on its plain number's side, and sorts by its letter
   between that number and the next.
-- A range can be made exactly when it holds an address and its route isn't blank, and a refusal's
-  reason is true.
+- A range can be made exactly when it holds an address and its route isn't blank and has no control
+  character, and a refusal's reason is true.
+- No street's name and no range's route has a control character. Here and below, white space doesn't
+  count as one.
 - No address is in two of an index's ranges.
 - A lookup returns the route of the range that holds the address, and none only if no range does.
 - The index refuses a range exactly when it shares an address with one that's there. An odd range
@@ -100,7 +104,8 @@ For every name, it's proved that none of these makes another street: an invisibl
 of the apostrophes or hyphens that NOTES.md lists, or a period, a comma or an unusual space in place
 of a space.
 
-For names that are in ASCII, apart from those characters, it's also proved that:
+For names that are in ASCII, apart from those characters, and have no control character, it's also
+proved that:
 - Names with the same words are the same street, whatever their case and spacing.
 - Initials match whether they're written apart or together, if no other single letter is beside
   them.

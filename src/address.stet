@@ -2,7 +2,8 @@
 part street_rule
 
 import unicode
-import ./blank { is_control_free, shows_nothing, without_invisibles }
+import ./blank { shows_nothing, without_invisibles }
+import ./control { a_part_is_control_free, has_control, is_control, is_control_free }
 import ./house_number { HouseNumber }
 
 pub type Street {
@@ -11,10 +12,15 @@ pub type Street {
 }
   claim is_control_free(@name)
 
-// Returns none if nothing is left of the name once spaces and punctuation are set aside.
+// Returns none if the name has a control character that isn't white space, or if nothing is left of
+// it once spaces and punctuation are set aside.
 pub fn Street.parse(name: Str) -> Street? {
-  claim result?.key == if key_of(name).is_empty() { none } else { some(key_of(name)) }
+  claim result?.key
+    == if is_control_free(name) and not key_of(name).is_empty() { some(key_of(name)) } else { none }
 
+  if has_control(name) { return none }
+
+  proof a_part_is_control_free(name, unicode.trim(name))
   key = key_of(name)
   if key.is_empty() { none } else { Street { name: unicode.trim(name), key } }
 }

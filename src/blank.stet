@@ -18,7 +18,7 @@ pub spec fn is_filled(cell: [u8]) -> Bool {
   }
 }
 
-proof fn chars_are_code_points(text: Str) {
+pub proof fn chars_are_code_points(text: Str) {
   decreases text.size
 
   claim utf8_chars(text) == text.chars.remaining().map(char => Int(char))
@@ -37,11 +37,4 @@ pub fn without_invisibles(text: Str) -> Text {
   }
 
   visible
-}
-
-// Whether a text is free of control characters, other than those that are white space.
-pub spec fn is_control_free(text: Str) -> Bool {
-  every char in text.chars {
-    char.is_space() or not (Int(char) <= 0x1f or 0x7f <= Int(char) <= 0x9f)
-  }
 }

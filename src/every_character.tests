@@ -139,7 +139,10 @@ fn is_route(name: Str) -> Bool {
 test "any other character stays in the name, and only loses its case" {
   var changed = ""
   for char in characters() {
-    if char.is_space() or unicode.is_default_ignorable(char) { continue }
+    if char.is_space() or unicode.is_default_ignorable(char) or is_refused_control(char) {
+      continue
+    }
+
     kept = unicode.nfc(unicode.fold_full(unicode.nfd("10{char}5")))
     if key("10{char}5") != kept { changed.push_char(char) }
   }

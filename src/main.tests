@@ -237,15 +237,16 @@ test "a list of addresses isn't taken for one that has no route" with scenarios 
 }
 
 // What's typed, and the line that answers it in the town above.
-table Query    | typed: Str        | reply: Str                                       | is_address: Bool {
-  past_the_end | "99Z Main St"     | "99Z Main St: no route"                          | true
-  served       | " 12a\tMAIN ST. " | "12a MAIN ST.: route C3"                         | true
-  lowest       | "01 Main St"      | "01 Main St: route C1"                           | true
-  elsewhere    | "1 Elm St"        | "1 Elm St: no route"                             | true
-  escape       | "1 Main\u{1b}St"  | "1 Main\u{fffd}St: no route"                     | true
-  no_number    | "Main St"         | "Main St: not an address such as 12A Main St"    | false
-  no_street    | "12"              | "12: not an address such as 12A Main St"         | false
-  negative     | "-1 Main St"      | "-1 Main St: not an address such as 12A Main St" | false
+table Query    | typed: Str          | reply: Str                                       | is_address: Bool {
+  past_the_end | "99Z Main St"       | "99Z Main St: no route"                          | true
+  served       | " 12a\tMAIN ST. "   | "12a MAIN ST.: route C3"                         | true
+  lowest       | "01 Main St"        | "01 Main St: route C1"                           | true
+  elsewhere    | "1 Elm St"          | "1 Elm St: no route"                             | true
+  escape       | "1 Main\u{1b}St"    | "1 Main\u{fffd}St: not an address such as 12A Main St" | false
+  reversed     | "1 Main\u{202e} St" | "1 Main\u{fffd} St: route C1"                    | true
+  no_number    | "Main St"           | "Main St: not an address such as 12A Main St"    | false
+  no_street    | "12"                | "12: not an address such as 12A Main St"         | false
+  negative     | "-1 Main St"        | "-1 Main St: not an address such as 12A Main St" | false
 }
 
 type Queries = List<(Query, Bool)> where 1 <= it.size <= 8

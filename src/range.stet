@@ -1,7 +1,8 @@
 // A range of house numbers on one street, and the route that serves it.
 import unicode
 import ./address { Street }
-import ./blank { is_control_free, looks_blank }
+import ./blank { looks_blank }
+import ./control { has_control, is_control_free }
 import ./house_number { HouseNumber, Side, lowest_on }
 
 pub type Parity = odd | even | mixed
@@ -32,6 +33,7 @@ pub table InvalidRange | message: Str {
   backward             | "the first number is after the last"
   empty                | "no number between its ends has its parity"
   no_route             | "the route is blank"
+  control_in_route     | "the route has a control character"
 }
 
 // What it means for a range to hold an address. The claims about lookups and those about overlaps
@@ -70,10 +72,11 @@ pub fn Range.new(
   }
 
   // Every valid range is accepted, and a refusal gives a reason that's true.
-  claim succeeds == (has_house and has_route)
+  claim succeeds == (has_house and has_route and is_control_free(route))
   claim if fails :backward { last < first }
   claim if fails :empty { first <= last and not has_house }
   claim if fails :no_route { not has_route }
+  claim if fails :control_in_route { not is_control_free(route) }
 
   claim if succeeds {
     any number: HouseNumber { result.holds(result.street.key, number) }
@@ -89,6 +92,7 @@ pub fn Range.new(
 
   if last < first { fail :backward }
   if looks_blank(route) { fail :no_route }
+  if has_control(route) { fail :control_in_route }
 
   range = Range { street, first, last, parity, route }
   if range.lowest(:odd) is none and range.lowest(:even) is none { fail :empty }

@@ -4,6 +4,7 @@ import csv
 import unicode
 import ./address { Street }
 import ./blank { is_filled, looks_blank, without_invisibles }
+import ./control { has_control }
 import ./house_number { HouseNumber }
 import ./index { Conflict, Index }
 import ./range { InvalidRange, Parity, Range }
@@ -15,6 +16,7 @@ pub type Reason =
   | runs_on(last_line: Size)
   | wrong_cell_count(found: Size, expected: Size)
   | no_street
+  | control_in_street
   | bad_number(Text)
   | bad_parity(Text)
   | invalid(InvalidRange)
@@ -26,6 +28,7 @@ Refusal is Shown {
       :runs_on(last_line) => "a quoted cell runs on to line {last_line}"
       :wrong_cell_count(found, expected) => "expected {expected} cells, but found {found}"
       :no_street => "the street is blank"
+      :control_in_street => "the street has a control character"
       :bad_number(cell) => "\"{cell}\" isn't a house number such as 12 or 12A"
       :bad_parity(cell) => "\"{cell}\" isn't odd, even or mixed"
       :invalid(problem) => "{problem.message}"
@@ -179,7 +182,10 @@ fn Columns.read_range(self, row: [Text], line: Size) -> Range fails Reason {
 
   if row.size != @count { fail :wrong_cell_count(row.size, @count) }
 
-  street = Street.parse(row[@street]) else fail :no_street
+  street = Street.parse(row[@street]) else {
+    fail if has_control(row[@street]) { Reason.control_in_street } else { Reason.no_street }
+  }
+
   first = read_number(row[@first])
   last = read_number(row[@last])
   parity = Parity.from_name(keyword(row[@parity])) else fail :bad_parity(row[@parity])

@@ -46,6 +46,23 @@ test "each kind of bad row has its reason" {
   expect refusals(row) == ["line 2 is refused: {why}"]
 }
 
+test "a control character is reported where a blank street or route would be" {
+  (row, why) = each(
+    ("\u{1},1,9,odd", "expected 5 cells, but found 4"),
+    ("\u{1},x,9,odd,\u{1}", "the street has a control character"),
+    ("Main St,1,9,both,\u{1}", "\"both\" isn't odd, even or mixed"),
+    ("Main St,9,1,odd,\u{1}", "the first number is after the last"),
+    ("Main St,2,2,odd,\u{1}", "the route has a control character"),
+    ("\"\u{1}\n\",1,9,odd,C1", "a quoted cell runs on to line 3"),
+  )
+  expect refusals(row) == ["line 2 is refused: {why}"]
+}
+
+test "a control character in an ignored column does no harm" {
+  expect load("street,first,last,parity,route,note\nMain St,1,9,odd,C1,\u{0}").index.ranges
+    == [span("1", "9", :odd, "C1")]
+}
+
 test "a file without its columns, or with broken quoting, is refused whole" {
   expect load(each("", "Main St,1,9,odd,C1\n")) fails :missing_column("street")
   expect load("street,first,last,parity\n") fails :missing_column("route")

@@ -20,10 +20,10 @@ pub spec fn is_hyphen(char: Char) -> Bool {
   char is '-' | '\u{2010}'..='\u{2015}' | '\u{2212}' | '\u{ff0d}'
 }
 
-// Whether a name has only ASCII once it's cleaned. Any other name needs Unicode's tables for its
-// case and accents, which the proofs can't read.
+// Whether a name has only ASCII once it's cleaned, and no control character to get it refused. Any
+// other street's name needs Unicode's tables for its case and accents, which the proofs can't read.
 spec fn is_plain(name: Str) -> Bool {
-  every byte in cleaned_form(name) { byte < 128 }
+  is_control_free(name) and every byte in cleaned_form(name) { byte < 128 }
 }
 
 // A plain name's words, in lower case.
@@ -62,14 +62,18 @@ pub proof fn typing_never_makes_another_street(
   claim if (char is '.' | ',' or char.is_space()) and other == "{before} {after}" { is_same }
 
   cleaned_around(name, before, char, after)
+  if other == "{before}{after}" { control_free_in_two(other, before, after) }
   if other == "{before}'{after}" { cleaned_around(other, before, '\'', after) }
   if other == "{before}-{after}" { cleaned_around(other, before, '-', after) }
   if other == "{before} {after}" { cleaned_around(other, before, ' ', after) }
-  if cleaned_form(name) == cleaned_form(other) { same_when_cleaned(name, other) }
+  if cleaned_form(name) == cleaned_form(other) and is_control_free(name) == is_control_free(other) {
+    same_when_cleaned(name, other)
+  }
 }
 
 // The three laws below are about plain names, and this says which names they take in.
 pub proof fn ascii_names_are_covered(name: Str) {
+  require is_control_free(name)
   require every char in name.chars {
     Int(char) < 128
       or char.is_space()
@@ -168,8 +172,19 @@ proof fn cleaned_around(name: Str, before: Str, char: Char, after: Str) {
   require name == "{before}{char}{after}"
 
   claim cleaned_form(name) == cleaned_form(before) + counts_as(char) + cleaned_form(after)
+  claim if not is_control(char) {
+    is_control_free(name) == (is_control_free(before) and is_control_free(after))
+  }
 
   chars_around(name, before, char, after)
+}
+
+proof fn control_free_in_two(name: Str, before: Str, after: Str) {
+  require name == "{before}{after}"
+
+  claim is_control_free(name) == (is_control_free(before) and is_control_free(after))
+
+  prove name.chars.remaining() == before.chars.remaining() + after.chars.remaining()
 }
 
 proof fn chars_around(name: Str, before: Str, char: Char, after: Str) {
@@ -180,6 +195,7 @@ proof fn chars_around(name: Str, before: Str, char: Char, after: Str) {
 
 proof fn same_when_cleaned(name: Str, other: Str) {
   require cleaned_form(name) == cleaned_form(other)
+  require is_control_free(name) == is_control_free(other)
 
   claim Street.parse(name)?.key == Street.parse(other)?.key
 }
