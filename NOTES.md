@@ -1,20 +1,13 @@
 # Notes
 
 ## Open questions
-SPEC.md leaves these open. Each has the answer that the program gives today.
+Each has the answer that the program gives today.
 
-- **Does a range that ends at 12 include 12A?** No. A range holds exactly the numbers that sort
-  between its ends, so 12 and 12A can go to different routes. To take in every suffix, end it at 12Z.
-- **When are two street names the same?** When they have the same words, by the owner's rule in
-  README.md, apart from case, the style of an apostrophe or a hyphen, invisible characters or how an
-  accent is encoded. Abbreviations aren't expanded, since "St" may be Street or Saint. So "Main St"
-  and "Main Street" are two streets, and a file has to keep to one of them.
-- **Should names that only look alike be one street?** They aren't, if one has full-width letters.
-- **How long may a name be?** There's no limit. Each conflict keeps and prints the range in its way,
-  so 5,000 clashes with a name of 100 KB take 500 MB.
-- **Does one refused range stop the whole file?** No. The earlier range stays, the later one is left
-  out whole and reported, lookups go on, and the exit code says that something was refused.
-- **What may a suffix be?** One letter from A to Z. 12AB, 12-A and 12½ are refused.
+- **Does a lone CR in a quoted cell make a row take two lines?** No. A file's line ends at LF or
+  CR LF, as its line numbers count them, and any other line break in a cell is white space. So ditto
+  marks can still hide rows that only lone CRs part, in a file whose other lines end at LF.
+- **Is an invisible character ignored just outside a cell's quotes?** No. It's no part of the cell,
+  so that's broken quoting, which refuses the whole file and gives the line.
 
 ## Rules that must always hold
 1. No address ever belongs to two routes.
@@ -42,8 +35,11 @@ SPEC.md leaves these open. Each has the answer that the program gives today.
 - An overlap is refused even if both ranges have the same route.
 - 0 is a house number, and is even. Leading zeros and a suffix's case don't count. A number has to
   fit in a signed 64-bit integer.
+- A suffix is one letter from A to Z, so 12AB, 12-A and 12½ are refused.
 - An address's number ends at the first space, so "12 A St" is number 12 on A St. All the rest is the
   street, so "12 Main St Apt 3" finds no route.
+- Names have no limit on length, and each conflict keeps and prints the range in its way.
+- The way that an accent is encoded doesn't make another street, but a full-width letter does.
 - A character that differs from one of A to Z only in case, such as the Kelvin sign, can be an
   initial. An accented letter can't. Nor can part of a longer word, so "J.FK" isn't "JFK".
 - The Turkish ı and İ both count as the letter I, so that a name is the same street in capitals.
@@ -54,10 +50,9 @@ SPEC.md leaves these open. Each has the answer that the program gives today.
 - The styles of hyphen are the plain one, U+2010 to U+2015, the minus sign U+2212 and the full-width
   U+FF0D. The soft hyphen isn't one, since it's invisible.
 - A file is UTF-8 CSV. Its first row names the columns, in any order and case, and other columns are
-  ignored. A missing or repeated column, or broken quoting, refuses the whole file. Anything between
-  a cell's quotes and the comma beside them is broken quoting, even an invisible character.
-- A file's line ends at LF or CR LF. In a quoted cell, a lone CR or another line break is only white
-  space. A row that takes several lines is refused for that before any other reason.
+  ignored. A missing or repeated column, or broken quoting, refuses the whole file.
+- A row that takes several lines is refused for that before any other reason.
+- Of two rows that conflict, the earlier one stays, and the later one is left out whole.
 - Blank rows in a file, even of several lines, and blank lines on standard input are skipped. Those
   are the only exceptions to rule 7.
 - Text that isn't an address, or isn't UTF-8, gets a line that says so on standard output, in its

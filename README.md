@@ -48,7 +48,8 @@ can't be written, it exits with 101, or with 141 if their reader has gone, as af
 - Invisible characters, such as a zero-width space, are ignored in an address, a street's name, a
   file's first, last and parity cells, and a column's name. So one doesn't part a number from its
   street. Of the library's readers, only `HouseNumber.parse` refuses them.
-- **Abbreviations aren't expanded**, so "Main St" and "Main Street" are different streets.
+- **Abbreviations aren't expanded**, since "St" may be Street or Saint. So "Main St" and "Main Street"
+  are different streets.
 - A street or a route with a control character that isn't white space, such as NUL, is refused. An
   address that has one is "not an address".
 - After the header, **a row has to fit on one line of the file.** CSV reads two ditto marks (") as
@@ -56,7 +57,7 @@ can't be written, it exits with 101, or with 141 if their reader has gone, as af
   refused: a quoted cell runs on to line 4". This rule has a limit too: **it also refuses a name or a
   note that a spreadsheet has wrapped,** in any column.
 
-NOTES.md has the reasons, and the finer points.
+NOTES.md has the finer points.
 
 ## The library
 In your own project, run `stet add DIR post/routes`, where DIR is this folder, and write
@@ -96,8 +97,8 @@ same key, which the next section covers.
 - A refused range changes nothing. An accepted one's addresses all get its route, and no addition
   changes the route of an address that had one.
 
-Splitting an address into its number and its street is only tested. The index is also compared with
-a model that lists every house.
+Splitting an address into its number and its street is only tested, and so is ignoring invisible
+characters outside a street's name. The index is also compared with a model that lists every house.
 
 ### Street names
 For every name, it's proved that none of these makes another street: an invisible character, another
@@ -130,6 +131,7 @@ It's proved that:
 Those proofs count rows and lines, and say little about what's in them. These are only tested: which
 range a row becomes, which rows and files are refused and why, line numbers, reading standard input,
 the words and the order of the output, and the exit codes. Drawn files are compared with a model of
-their routes, refusals and line numbers, and drawn addresses with the command's exact output. The
-built command is run on a hundred thousand refusals, and on a million ranges, which takes a few
-seconds and about 260 MB.
+their routes, refusals and line numbers, and drawn addresses with the command's exact output. Ditto
+marks are drawn into any cell, and invisible characters into any but a route. The built command is
+run on a hundred thousand refusals, and on a million ranges, which takes a few seconds and about
+260 MB.
