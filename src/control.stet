@@ -22,12 +22,8 @@ pub proof fn a_part_is_control_free(text: Str, part: Str) {
 
   if part.size > 0 and text.find_bytes(part) is some(start) {
     utf8_chars_cut(text, start)
-    prove text.bytes[start..] == part.bytes + text.bytes[start + part.size..]
     utf8_chars_join(part, text.bytes[start + part.size..])
     chars_are_code_points(text)
     chars_are_code_points(part)
-    prove every code in utf8_chars(part) { utf8_chars(text).has(code) }
-    prove every char in part.chars { utf8_chars(part).has(Int(char)) }
-    prove every char in part.chars { text.chars.remaining().has(char) }
   }
 }

@@ -62,7 +62,6 @@ pub proof fn typing_never_makes_another_street(
   claim if (char is '.' | ',' or char.is_space()) and other == "{before} {after}" { is_same }
 
   cleaned_around(name, before, char, after)
-  if other == "{before}{after}" { control_free_in_two(other, before, after) }
   if other == "{before}'{after}" { cleaned_around(other, before, '\'', after) }
   if other == "{before}-{after}" { cleaned_around(other, before, '-', after) }
   if other == "{before} {after}" { cleaned_around(other, before, ' ', after) }
@@ -177,14 +176,6 @@ proof fn cleaned_around(name: Str, before: Str, char: Char, after: Str) {
   }
 
   chars_around(name, before, char, after)
-}
-
-proof fn control_free_in_two(name: Str, before: Str, after: Str) {
-  require name == "{before}{after}"
-
-  claim is_control_free(name) == (is_control_free(before) and is_control_free(after))
-
-  prove name.chars.remaining() == before.chars.remaining() + after.chars.remaining()
 }
 
 proof fn chars_around(name: Str, before: Str, char: Char, after: Str) {
