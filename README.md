@@ -40,11 +40,11 @@ can't be written, it exits with 101, or with 141 if their reader has gone, as af
   name. So "N.W.", "N. W.", "N W" and "NW" are the same, and "K St N.E." is "K St NE".
 - Nothing else is joined. "N Ash St" isn't "Nash St", "10.5 Mile Rd" isn't "105 Mile Rd", and a house
   number's suffix is no part of the street. Answers and conflicts show names as they were written.
-- A dash, a minus sign or another style of hyphen counts as the plain hyphen. A hyphen still counts,
-  so "Wilkes–Barre St" is "Wilkes-Barre St", but isn't "Wilkes Barre St" or "WilkesBarre St".
 - The rule for initials has a limit: **initials that are written apart take in a single letter beside
   them.** "N.W. A St" reads as "NWA St", so it isn't "NW A St". Those are two streets, and an overlap
   between them isn't caught.
+- A dash, a minus sign or another style of hyphen counts as the plain hyphen. A hyphen still counts,
+  so "Wilkes–Barre St" is "Wilkes-Barre St", but isn't "Wilkes Barre St" or "WilkesBarre St".
 - Invisible characters, such as a zero-width space, are ignored in an address, a street's name, a
   file's first, last and parity cells, and a column's name. So one doesn't part a number from its
   street. Of the library's readers, only `HouseNumber.parse` refuses them.
@@ -81,8 +81,8 @@ positions and arithmetic that aren't proved safe are checked at run time.
 ### Numbers, ranges and the index
 These are proved for every index, range and address. "The same street" means that two names have the
 same key, which the next section covers.
-- A house number is read exactly when it's digits that fit in a signed 64-bit integer and at most
-  one letter. It gets their value, and a printed one reads back the same.
+- `HouseNumber.parse` reads a number exactly when it's digits that fit in a signed 64-bit integer and
+  at most one letter. It gets their value, and a printed one reads back the same.
 - Houses sort by their number. A suffixed one is on its plain number's side, and sorts by its letter
   between that number and the next.
 - A range can be made exactly when it holds an address and its route isn't blank and has no control
