@@ -3,11 +3,12 @@
 ## Open questions
 Each has the answer that the program gives today.
 
-- **Does a lone CR in a quoted cell make a row take two lines?** No. A file's line ends at LF or
-  CR LF, as its line numbers count them, and any other line break in a cell is white space. So ditto
-  marks can still hide rows that only lone CRs part, in a file whose other lines end at LF.
-- **Is an invisible character ignored just outside a cell's quotes?** No. It's no part of the cell,
-  so that's broken quoting, which refuses the whole file and gives the line.
+- **Whose word is "Lot" in "1 Wood Lot #3"?** The unit's, since a marker may be a word and then #.
+  So that's an address on "Wood", even if a street named "Wood Lot" is loaded. "1 Wood Lot Unit 3"
+  finds it. In the same way "Wood Lot North" is a street, but "1 Wood Lot N" is lot N on "Wood".
+- **Is "North A South" the same street as "N A South"?** No. Initials are joined first, so the second
+  is "NA South", and NA isn't a single letter for the S to join. "North A South" is "N A S". An
+  overlap between the two isn't caught.
 
 ## Rules that must always hold
 1. No address ever belongs to two routes.
@@ -21,10 +22,17 @@ Each has the answer that the program gives today.
    blank is one loaded range, or is among the lines that a refusal names, unless it's part of a blank
    row or the whole file is refused.
 8. Initials name the same street with or without periods or spaces between them, in lookups and
-   overlaps alike, up to the limit in README.md. No other words are joined.
+   overlaps alike, up to the limit in README.md. A direction that's shortened to one letter joins a
+   single letter beside it. No other words are joined.
 9. Neither the style of a hyphen nor an invisible character changes which house is meant, in lookups
    and overlaps alike.
 10. No street and no route has a control character, other than white space.
+11. An address with units gets the same route, or the same lack of one, as it does without them.
+12. No street ends in a unit.
+13. Names that have the same words, once initials are joined, are one street or are all refused.
+14. Apart from units, only the listed spellings of common words and directions make other words one
+    street, and "East St" is never "E St".
+15. A street is called unknown exactly when no accepted range is on it.
 
 ## Other rules
 - A range's ends needn't have its parity, so 100 to 199 can be given as odd and again as even.
@@ -37,7 +45,15 @@ Each has the answer that the program gives today.
   fit in a signed 64-bit integer.
 - A suffix is one letter from A to Z, so 12AB, 12-A and 12½ are refused.
 - An address's number ends at the first space, so "12 A St" is number 12 on A St. All the rest is the
-  street, so "12 Main St Apt 3" finds no route.
+  street and its units. A unit's letter is no suffix, so "12 Main St Apt A" isn't 12A.
+- A label's digit is 0 to 9, and its single letter is any character that can be an initial. Only the
+  plain # is a marker. A control character in a unit still makes the text "not an address".
+- Initials are joined in a unit too, so "F.L. 2" is a unit and "Apt A B" isn't. A unit's # ends the
+  word before it, even the first, so "K St N.W.#3" is on K St NW and "Broadway#3" is on Broadway.
+- A # that's in no unit is a character like any other, so "Route #9 N" isn't "Route # 9 N", and
+  "#Apt" isn't a marker.
+- Joined letters may spell a common word, so "S.T." is "Street", and so is the "South T" that begins
+  a name.
 - Names have no limit on length, and each conflict keeps and prints the range in its way.
 - The way that an accent is encoded doesn't make another street, but a full-width letter does.
 - A character that differs from one of A to Z only in case, such as the Kelvin sign, can be an
@@ -51,7 +67,11 @@ Each has the answer that the program gives today.
   U+FF0D. The soft hyphen isn't one, since it's invisible.
 - A file is UTF-8 CSV. Its first row names the columns, in any order and case, and other columns are
   ignored. A missing or repeated column, or broken quoting, refuses the whole file.
-- A row that takes several lines is refused for that before any other reason.
+- A row that takes several lines is refused for that before any other reason. A street that ends in
+  a unit is reported after its other faults, and before those of the numbers, parity and route.
+- A lone CR in a quoted cell doesn't make a row take two lines. A file's line ends at LF or CR LF, as
+  its line numbers count them, and any other line break in a cell is white space.
+- An invisible character just outside a cell's quotes is broken quoting.
 - Of two rows that conflict, the earlier one stays, and the later one is left out whole.
 - Blank rows in a file, even of several lines, and blank lines on standard input are skipped. Those
   are the only exceptions to rule 7.
