@@ -1,7 +1,7 @@
 // The index of ranges, which finds an address's route and refuses a range that would give an
 // address a second one.
 import sorted
-import ./address { Address }
+import ./address { Address, Street }
 import ./house_number { HouseNumber, Side, lowest_on }
 import ./range { Range }
 
@@ -67,6 +67,15 @@ pub fn Index.route_for(self, address: Address) -> Str? {
 
   held = try @lowest_held(address.street.key, address.number, address.number)
   @ranges[held.position].route
+}
+
+// Whether any range is on a street. If an address has no route, this tells a gap between the ranges
+// from a street that's unknown.
+pub fn Index.has_street(self, street: Street) -> Bool {
+  claim result == any range in @ranges { range.street.key == street.key }
+
+  start = Place { street_key: street.key, is_even: false, number: HouseNumber { whole: 0 } }
+  @by_end.iter().at_least(start).first() is some(entry) and entry.key.street_key == street.key
 }
 
 // Adds a range, unless it shares an address with one that's already here, even on the same route.

@@ -36,6 +36,11 @@ fn read_address(written: [u8]) -> Address? {
 
 fn is_line_break(char: Char) -> Bool { char is '\n'..='\r' | '\u{85}' | '\u{2028}' | '\u{2029}' }
 
+fn verdict_on(index: Index, address: Address) -> Text {
+  if index.route_for(address) is some(route) { return "route {route}" }
+  if index.has_street(address.street) { "no route" } else { "no route (unknown street)" }
+}
+
 // Prints one line about an address, and returns false if it isn't one.
 fn answer(index: Index, written: [u8]) -> Bool {
   // Whatever was written, it gets exactly one line.
@@ -44,7 +49,7 @@ fn answer(index: Index, written: [u8]) -> Bool {
 
   address = read_address(written)
   verdict: Text = match address {
-    some(valid) => if index.route_for(valid) is some(route) { "route {route}" } else { "no route" }
+    some(valid) => verdict_on(index, valid)
     none => "not an address such as 12A Main St"
   }
 

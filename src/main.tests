@@ -25,7 +25,7 @@ test "each address on the command line gets its route, or none" with scenarios {
 test "with no addresses, they're read from standard input" with scenarios {
   with_tool(() => {
     expect run_command("town.csv", input: "7\tMain St\r\n\n  7 Elm St")
-      == CommandResult { stdout: "7 Main St: route C1\n7 Elm St: no route\n" }
+      == CommandResult { stdout: "7 Main St: route C1\n7 Elm St: no route (unknown street)\n" }
     expect run_command("town.csv", input: "") == CommandResult {}
   })
 }
@@ -60,7 +60,7 @@ test "a line break in a route can't forge an answer" with scenarios {
       == "1 Elm St: route C4\u{fffd}3 Elm St: no route\n"
 
     write_file("odd.csv", town + "Elm St,1,9,odd,\"C4\n3 Elm St: no route\"\n")
-    expect run_command("odd.csv '1 Elm St'").stdout == "1 Elm St: no route\n"
+    expect run_command("odd.csv '1 Elm St'").stdout == "1 Elm St: no route (unknown street)\n"
   })
 }
 
@@ -119,7 +119,7 @@ test "initials match with periods, spaces or neither, but only in order" with sc
       input: "3 ML King Dr\n3 m l king dr\n4 M. L. King Dr.\n4A M.L King Dr\n4 L.M. King Dr\n",
     )
       == CommandResult {
-        stdout: "3 ML King Dr: route C1\n3 m l king dr: route C1\n4 M. L. King Dr.: route C2\n4A M.L King Dr: route C2\n4 L.M. King Dr: no route\n",
+        stdout: "3 ML King Dr: route C1\n3 m l king dr: route C1\n4 M. L. King Dr.: route C2\n4A M.L King Dr: route C2\n4 L.M. King Dr: no route (unknown street)\n",
       }
   })
 }
@@ -131,7 +131,7 @@ test "initials may end a name, and be more than two" with scenarios {
       "'100 K St., N.E.' '100 K St NW' '100 K St N' '5 J.F.K. Blvd'",
     )
       == CommandResult {
-        stdout: "100 K St., N.E.: route C1\n100 K St NW: route C2\n100 K St N: no route\n5 J.F.K. Blvd: route C3\n",
+        stdout: "100 K St., N.E.: route C1\n100 K St NW: route C2\n100 K St N: no route (unknown street)\n5 J.F.K. Blvd: route C3\n",
       }
   })
 }
@@ -149,7 +149,7 @@ test "digits and longer words aren't joined" with scenarios {
       "'1 N. Ash St' '1 Nash St' '1 10.5 Mile Rd' '1 105 Mile Rd' '1 1.0.5 Mile Rd' '1 St.Paul St'",
     )
       == CommandResult {
-        stdout: "1 N. Ash St: route C1\n1 Nash St: route C2\n1 10.5 Mile Rd: route C3\n1 105 Mile Rd: route C4\n1 1.0.5 Mile Rd: no route\n1 St.Paul St: route C5\n",
+        stdout: "1 N. Ash St: route C1\n1 Nash St: route C2\n1 10.5 Mile Rd: route C3\n1 105 Mile Rd: route C4\n1 1.0.5 Mile Rd: no route (unknown street)\n1 St.Paul St: route C5\n",
       }
   })
 }
@@ -169,7 +169,7 @@ test "initials take in a letter beside them, and are shown as written" with scen
     )
       == CommandResult {
         exit_code: 1,
-        stdout: "1 NW A St: route C1\n1 N.W. A St: no route\n12A US Hwy 1 SE: route C2\n13 US Hwy 1 SE: no route\n",
+        stdout: "1 NW A St: route C1\n1 N.W. A St: no route (unknown street)\n12A US Hwy 1 SE: route C2\n13 US Hwy 1 SE: no route\n",
         stderr: "routes: r.csv: line 4 is refused: 12 US Hwy 1 SE is already in 2-12A even on U.S. Hwy 1 S.E. (route C2), from line 3\n",
       }
   })
@@ -183,7 +183,7 @@ test "a house has one route, whichever apostrophe its street has" with scenarios
     )
       == CommandResult {
         exit_code: 1,
-        stdout: "9 Kaʻahumanu Ave: route C1\n9 Ka`ahumanu Ave: route C1\n9 Kaahumanu Ave: no route\n",
+        stdout: "9 Kaʻahumanu Ave: route C1\n9 Ka`ahumanu Ave: route C1\n9 Kaahumanu Ave: no route (unknown street)\n",
         stderr: "routes: r.csv: line 3 is refused: 9 Kaʻahumanu Ave is already in 1-9 odd on Ka'ahumanu Ave (route C1), from line 2\n",
       }
   })
@@ -241,7 +241,7 @@ table Query    | typed: Str          | reply: Str                               
   past_the_end | "99Z Main St"       | "99Z Main St: no route"                          | true
   served       | " 12a\tMAIN ST. "   | "12a MAIN ST.: route C3"                         | true
   lowest       | "01 Main St"        | "01 Main St: route C1"                           | true
-  elsewhere    | "1 Elm St"          | "1 Elm St: no route"                             | true
+  elsewhere    | "1 Elm St"          | "1 Elm St: no route (unknown street)"            | true
   escape       | "1 Main\u{1b}St"    | "1 Main\u{fffd}St: not an address such as 12A Main St" | false
   reversed     | "1 Main\u{202e} St" | "1 Main\u{fffd} St: route C1"                    | true
   no_number    | "Main St"           | "Main St: not an address such as 12A Main St"    | false
@@ -326,7 +326,7 @@ test "ditto marks get their rows refused, and the other rows load" with scenario
     )
       == CommandResult {
         exit_code: 1,
-        stdout: "2 Main St: no route\n1 Elm St: no route\n1 Oak St: route C5\n",
+        stdout: "2 Main St: no route (unknown street)\n1 Elm St: no route (unknown street)\n1 Oak St: route C5\n",
         stderr: "routes: r.csv: line 2 is refused: a quoted cell runs on to line 4\n",
       }
   })
@@ -347,7 +347,7 @@ test "so do ditto marks in a column of notes, though the header may be wrapped" 
     write_file("r.csv", "{lines.join("\r\n")}\r\n")
     expect run_command("r.csv '1 Main St' '1 Elm St' '1 Oak St'") == CommandResult {
       exit_code: 1,
-      stdout: "1 Main St: route C1\n1 Elm St: route C5\n1 Oak St: no route\n",
+      stdout: "1 Main St: route C1\n1 Elm St: route C5\n1 Oak St: no route (unknown street)\n",
       stderr: "routes: r.csv: line 4 is refused: a quoted cell runs on to line 6\n",
     }
   })
@@ -381,8 +381,8 @@ test "a house has one route, whichever hyphen its street has" with scenarios {
     ("4 Wilkes-Barre St", "route C3"),
     ("6 Wilkes\u{2212}Barre St", "route C3"),
     ("101 Wilkes\u{2013}Barre St", "no route"),
-    ("3 Wilkes Barre St", "no route"),
-    ("3 WilkesBarre St", "no route"),
+    ("3 Wilkes Barre St", "no route (unknown street)"),
+    ("3 WilkesBarre St", "no route (unknown street)"),
   ]
 
   with_tool(() => {
@@ -463,4 +463,35 @@ test "a control character gets a route refused" with scenarios {
         stderr: "routes: r.csv: line 2 is refused: {why}\nroutes: r.csv: line 3 is refused: {why}\n",
       }
   })
+}
+
+// Asks about each address on standard input, and expects its verdict. Any `refusals` are all of
+// them.
+fn expect_answers(rows: [Str], queries: [(Str, Str)], refusals: [Str] = []) {
+  with_tool(() => {
+    expect run_on(rows, input: queries.map(((typed, _)) => "{typed}\n").join("")) == CommandResult {
+      exit_code: if refusals.is_empty() { 0 } else { 1 },
+      stdout: queries.map(((typed, verdict)) => "{typed}: {verdict}\n").join(""),
+      stderr: refusals.map(refusal => "routes: r.csv: {refusal}\n").join(""),
+    }
+  })
+}
+
+const unknown = "no route (unknown street)"
+
+test "a street with no accepted range is unknown, and a gap on another isn't" with scenarios {
+  expect_answers(
+    ["Elm St,2,12,even,C1", "Oak St,9,1,odd,C2", "Pine St,1,9,odd,C3"],
+    [
+      ("3 Elm St", "no route"),
+      ("12A Elm St", "no route"),
+      ("0 Elm St", "no route"),
+      ("3 Oak St", unknown),
+      ("11 Pine St", "no route"),
+      ("2 Pine St", "no route"),
+      ("3 Pine", unknown),
+      ("3 Zinc St", unknown),
+    ],
+    ["line 3 is refused: the first number is after the last"],
+  )
 }

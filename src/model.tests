@@ -63,6 +63,9 @@ test "the index agrees with a list of every house" (steps: List<Step>) {
   for step in steps { take_step(edit index, edit model, step) }
 
   for road in Road.all {
+    expect index.has_street(at("1 {road.written}").street)
+      == model.owners.keys().any(((street, _)) => street == road.street)
+
     for house in 0..house_count + 15 {
       expected = model.owners.get((road.street, house)).map(position => "C{position}")
       expect index.route_for(at("{written(house)} {road.written}")) == expected

@@ -29,3 +29,12 @@ test "a user can load a file, and tell why a row or a file was refused" {
   expect loaded.refused == [routes.Refusal { line: 2, reason: routes.Reason.bad_parity("both") }]
   expect routes.load("") fails BadFile.missing_column("street")
 }
+
+test "a user can tell an unknown street from a gap" {
+  var index = Index.new()
+  index.add(main_st("2", "98", :even, "C2"))
+  gap = Address.parse("7 Main St") else panic("not an address")
+  typo = Address.parse("8 Mian St") else panic("not an address")
+  expect index.route_for(gap) is none and index.has_street(gap.street)
+  expect index.route_for(typo) is none and not index.has_street(typo.street)
+}
