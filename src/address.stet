@@ -5,6 +5,7 @@ import unicode
 import ./blank { shows_nothing, without_invisibles }
 import ./control { a_part_is_control_free, has_control, is_control, is_control_free }
 import ./house_number { HouseNumber }
+import ./short_forms { shorten }
 
 pub type Street {
   pub readonly name: Text,  // The name as it was written, for messages.
@@ -15,17 +16,24 @@ pub type Street {
 // Returns none if the name has a control character that isn't white space, or if nothing is left of
 // it once spaces and punctuation are set aside.
 pub fn Street.parse(name: Str) -> Street? {
-  claim result?.key
-    == if is_control_free(name) and not key_of(name).is_empty() { some(key_of(name)) } else { none }
+  spec is_street = is_control_free(name) and not spelling_of(name).is_empty()
+
+  claim result?.key == if is_street { some(key_of(spelling_of(name))) } else { none }
 
   if has_control(name) { return none }
 
   proof a_part_is_control_free(name, unicode.trim(name))
-  key = key_of(name)
-  if key.is_empty() { none } else { Street { name: unicode.trim(name), key } }
+  spelling = spelling_of(name)
+  if spelling.is_empty() { return none }
+
+  Street { name: unicode.trim(name), key: key_of(spelling) }
 }
 
-fn key_of(name: Str) -> Text {
+fn key_of(spelling: Str) -> Text { join_words(shorten(spelling.split(' ').list())) }
+
+// A name's words in lower case, with initials joined, and one space between each two. The rules for
+// whole words only see this, so they can't part two names that are spelled alike.
+fn spelling_of(name: Str) -> Text {
   claim if is_plain(name) { result.bytes == spaced(words_of(name)) }
 
   // Case is folded first, so that whatever matches a letter, as the Kelvin sign does K, joins too.

@@ -27,7 +27,7 @@ test "İ counts as I with an accent under it too" {
 }
 
 test "other names are other streets" {
-  expect key("Main St") != key("Main Street")
+  expect key("Main St") != key("Main Ave")
   expect key("Main St") != key("N Main St")
   expect key("Cañada Rd") != key("Canada Rd")
   expect key("10.5 Mile Rd") != key("105 Mile Rd")

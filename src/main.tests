@@ -483,7 +483,7 @@ test "a street with no accepted range is unknown, and a gap on another isn't" wi
   expect_answers(
     ["Elm St,2,12,even,C1", "Oak St,9,1,odd,C2", "Pine St,1,9,odd,C3"],
     [
-      ("3 Elm St", "no route"),
+      ("3 Elm Street", "no route"),
       ("12A Elm St", "no route"),
       ("0 Elm St", "no route"),
       ("3 Oak St", unknown),
@@ -493,5 +493,29 @@ test "a street with no accepted range is unknown, and a gap on another isn't" wi
       ("3 Zinc St", unknown),
     ],
     ["line 3 is refused: the first number is after the last"],
+  )
+}
+
+test "a common word matches in any of its spellings, and no other word does" with scenarios {
+  expect_answers(
+    [
+      "St Paul Ave,1,9,mixed,C1",
+      "Mount Vernon Boulevard,1,9,mixed,C2",
+      "Ct St,1,9,mixed,C3",
+      "US Highway 1,1,9,mixed,C4",
+      "5th Ave,1,9,mixed,C5",
+      "Broad St,1,9,mixed,C6",
+    ],
+    [
+      ("1 Saint Paul Avenue", "route C1"),
+      ("2 St. Paul Av.", "route C1"),
+      ("3 Mt. Vernon Blvd", "route C2"),
+      ("4 Court Street", "route C3"),
+      ("5 U.S. Hwy 1", "route C4"),
+      ("6 5th Avenue", "route C5"),
+      ("6 Fifth Ave", unknown),
+      ("7 Broad Street", "route C6"),
+      ("7 Brd St", unknown),
+    ],
   )
 }
