@@ -29,6 +29,7 @@ pub fn Street.parse(name: Str) -> Street? {
   Street { name: unicode.trim(name), key: key_of(spelling) }
 }
 
+// Words are joined again, since a shortened direction may be an initial: "north e st" is "ne st".
 fn key_of(spelling: Str) -> Text { join_words(shorten(spelling.split(' ').list())) }
 
 // A name's words in lower case, with initials joined, and one space between each two. The rules for

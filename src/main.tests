@@ -519,3 +519,74 @@ test "a common word matches in any of its spellings, and no other word does" wit
     ],
   )
 }
+
+test "a house has one route, whether its street is written out or shortened" with scenarios {
+  expect_answers(
+    ["N Main St,1,99,odd,C1", "North Main Street,51,149,odd,C2", "NORTH MAIN STREET,2,98,even,C3"],
+    [
+      ("7 North Main Street", "route C1"),
+      ("51 N. Main St.", "route C1"),
+      ("8 N Main St", "route C3"),
+      ("101 North Main Street", "no route"),
+      ("7 Main St", unknown),
+      ("7 N Main Ave", unknown),
+      ("7 N Mian St", unknown),
+    ],
+    [
+      "line 3 is refused: 51 North Main Street is already in 1-99 odd on N Main St (route C1), from line 2",
+    ],
+  )
+}
+
+test "a direction that may be a street's own name isn't shortened" with scenarios {
+  expect_answers(
+    [
+      "East St,1,9,odd,C1",
+      "E St,1,9,odd,C2",
+      "South St NW,1,9,odd,C3",
+      "S St NW,1,9,odd,C4",
+      "Avenue N,1,9,odd,C5",
+      "W Avenue N,1,9,odd,C6",
+      "N Way,1,9,odd,C7",
+    ],
+    [
+      ("1 East Street", "route C1"),
+      ("1 E Street", "route C2"),
+      ("1 South Street, N.W.", "route C3"),
+      ("1 South St Northwest", "route C3"),
+      ("1 S Street Northwest", "route C4"),
+      ("1 Ave N", "route C5"),
+      ("1 Avenue North", unknown),
+      ("1 W Ave North", "route C6"),
+      ("1 West Avenue N", unknown),
+      ("1 North Way", unknown),
+    ],
+  )
+}
+
+test "any other direction is shortened, if it's the first word or the last" with scenarios {
+  expect_answers(
+    [
+      "N Broadway,1,9,odd,C1",
+      "W North Ave,1,9,odd,C2",
+      "N Court St,1,9,odd,C3",
+      "N E St,1,9,odd,C4",
+      "N East St,1,9,odd,C5",
+      "Park Ave S,1,9,odd,C6",
+      "N JFK Blvd,1,9,odd,C7",
+      "E 500 S,1,9,odd,C8",
+    ],
+    [
+      ("1 North Broadway", "route C1"),
+      ("1 West North Avenue", "route C2"),
+      ("1 W N Ave", unknown),
+      ("1 North Court Street", "route C3"),
+      ("1 North E Street", "route C4"),
+      ("1 North East Street", "route C5"),
+      ("1 Northeast St", unknown),
+      ("1 Park Avenue South", "route C6"),
+      ("1 North J.F.K. Boulevard", "route C7"),
+      ("1 East 500 South", "route C8"),
+    ],
+  )
+}

@@ -2,7 +2,28 @@
 // come here in lower case, with initials already joined.
 
 // Returns a name's words, each in the one spelling that stands for all of its others.
-pub fn shorten(words: [Str]) -> List<Str> { words.map(word => common_form(word) else word) }
+pub fn shorten(words: [Str]) -> List<Str> {
+  List.filled_by(words.size, at => short_form(words, at))
+}
+
+fn short_form(words: [Str], at: Size) -> Str {
+  if common_form(words[at]) is some(short) { return short }
+  if at != 0 and at != words.size - 1 { return words[at] }
+
+  short = direction_form(words[at]) else return words[at]
+  if may_be_own_name(words, at) { words[at] } else { short }
+}
+
+// Whether a direction at one end of a name may be the street's own name, as in "East St", "Avenue
+// North" and "South St NW". A town can have both an East St and an E St.
+fn may_be_own_name(words: [Str], at: Size) -> Bool {
+  match words.size {
+    1 => true
+    2 => common_form(words[1 - at]) is not none
+    3 => at == 0 and common_form(words[1]) is not none and direction_form(words[2]) is not none
+    else => false
+  }
+}
 
 // A common word's short form, or none for any other word.
 table common_form(word: Str) -> Str? {
@@ -25,4 +46,17 @@ table common_form(word: Str) -> Str? {
   "trail" or "trl"            => "trl"
   "way"                       => "way"
   else                        => none
+}
+
+// A direction's short form, or none for any other word.
+table direction_form(word: Str) -> Str? {
+  "north" or "n"      => "n"
+  "south" or "s"      => "s"
+  "east" or "e"       => "e"
+  "west" or "w"       => "w"
+  "northeast" or "ne" => "ne"
+  "northwest" or "nw" => "nw"
+  "southeast" or "se" => "se"
+  "southwest" or "sw" => "sw"
+  else                => none
 }
