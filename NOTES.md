@@ -48,8 +48,10 @@ Each has the answer that the program gives today.
   street and its units. A unit's letter is no suffix, so "12 Main St Apt A" isn't 12A.
 - A label's digit is 0 to 9, and its single letter is any character that can be an initial. Only the
   plain # is a marker. A control character in a unit still makes the text "not an address".
-- Initials are joined in a unit too, so "F.L. 2" is a unit and "Apt A B" isn't. A unit's # ends the
-  word before it, even the first, so "K St N.W.#3" is on K St NW and "Broadway#3" is on Broadway.
+- Initials are joined in a unit too, so "F.L. 2" is a unit and "Apt A B" isn't. Nor is the end
+  of "Park Ave S F.L. 2", which reads as "SFL 2".
+- A unit's # ends the word before it, even the first, so "K St N.W.#3" is on K St NW and "Broadway#3"
+  is on Broadway.
 - A # that's in no unit is a character like any other, so "Route #9 N" isn't "Route # 9 N", and
   "#Apt" isn't a marker.
 - Joined letters may spell a common word, so "S.T." is "Street", and so is the "South T" that begins

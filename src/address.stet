@@ -6,6 +6,7 @@ import ./blank { shows_nothing, without_invisibles }
 import ./control { a_part_is_control_free, has_control, is_control, is_control_free }
 import ./house_number { HouseNumber }
 import ./short_forms { shorten }
+import ./units { before_unit, without_units }
 
 pub type Street {
   pub readonly name: Text,  // The name as it was written, for messages.
@@ -13,10 +14,11 @@ pub type Street {
 }
   claim is_control_free(@name)
 
-// Returns none if the name has a control character that isn't white space, or if nothing is left of
-// it once spaces and punctuation are set aside.
+// Returns none if the name has a control character that isn't white space, if nothing is left of it
+// once spaces and punctuation are set aside, or if it ends in a unit.
 pub fn Street.parse(name: Str) -> Street? {
-  spec is_street = is_control_free(name) and not spelling_of(name).is_empty()
+  spec is_street =
+    is_control_free(name) and not spelling_of(name).is_empty() and not ends_in_unit(name)
 
   claim result?.key == if is_street { some(key_of(spelling_of(name))) } else { none }
 
@@ -24,10 +26,12 @@ pub fn Street.parse(name: Str) -> Street? {
 
   proof a_part_is_control_free(name, unicode.trim(name))
   spelling = spelling_of(name)
-  if spelling.is_empty() { return none }
+  if spelling.is_empty() or before_unit(spelling) is not none { return none }
 
   Street { name: unicode.trim(name), key: key_of(spelling) }
 }
+
+pub fn ends_in_unit(name: Str) -> Bool { before_unit(spelling_of(name)) is not none }
 
 // Words are joined again, since a shortened direction may be an initial: "north e st" is "ne st".
 fn key_of(spelling: Str) -> Text { join_words(shorten(spelling.split(' ').list())) }
@@ -103,20 +107,46 @@ fn join_words(words: [Str]) -> Text {
 
 fn is_initial(word: Str) -> Bool { word.size == 1 and word[0].is_letter() }
 
-pub data Address { number: HouseNumber, street: Street }
-
-Address is Shown {
-  fn text(self) -> Text { "{@number} {@street.name}" }
+pub data Address {
+  number: HouseNumber,
+  street: Street,
+  // All that was written after the street's name, such as ", Apt 3", for messages.
+  units: Text = "",
 }
 
-// Reads a house number and then a street, as in "12A Main St". The number ends at the first space,
-// so "12 A St" is number 12 on A St. Invisible characters are ignored, but stay in the street's
-// name.
+Address is Shown {
+  fn text(self) -> Text { "{@number} {@street.name}{@units}" }
+}
+
+// Reads a house number, a street and any units, as in "12A Main St Apt 3". The number ends at the
+// first space, so "12 A St" is number 12 on A St. Invisible characters are ignored, but stay in the
+// street's name.
 pub fn Address.parse(text: Str) -> Address? {
   (_, rest) = unicode.split_prefix_where(text, shows_nothing)
-  (number, street) = unicode.split_prefix_where(rest, char => not char.is_space())
-  Address {
-    number: try HouseNumber.parse(without_invisibles(number)),
-    street: try Street.parse(street),
+  (first_word, others) = unicode.split_prefix_where(rest, char => not char.is_space())
+  number = try HouseNumber.parse(without_invisibles(first_word))
+  if Street.parse(others) is some(street) { return Address { number, street } }
+  if has_control(others) { return none }
+
+  (name, units) = split_units(unicode.trim(others))
+  Address { number, street: try Street.parse(name), units }
+}
+
+// Cuts a text after the last word of its street.
+fn split_units(written: Str) -> (Str, Str) {
+  // A # has to end the word before it, or the W of "N.W.#3" wouldn't be an initial.
+  spelling = spelling_of(written.replace("#", " #"))
+  street = without_units(spelling)
+
+  // A word may be longer or shorter as it's written, so the street is measured off word by word.
+  var left = street.size - street.count(" "), start = 0
+  for (end, char) in unicode.char_indices(written) {
+    if char is '#' | '.' | ',' or char.is_space() {
+      left -= spelling_of(written[start..end]).size
+      if left == 0 { return (written[..end], written[end..]) }
+      start = end
+    }
   }
+
+  (written, "")
 }

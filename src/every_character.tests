@@ -143,8 +143,9 @@ test "any other character stays in the name, and only loses its case" {
       continue
     }
 
-    kept = unicode.nfc(unicode.fold_full(unicode.nfd("10{char}5")))
-    if key("10{char}5") != kept { changed.push_char(char) }
+    // "10#5" ends in a unit, so there the name goes on.
+    name = if char == '#' { "10#5 rd" } else { "10{char}5" }
+    if key(name) != unicode.nfc(unicode.fold_full(unicode.nfd(name))) { changed.push_char(char) }
   }
 
   expect changed.char_list() == ",.`´İıŉʻʼ\u{1fef}\u{1ffd}‘’‛′＇{hyphens}".char_list().sorted()

@@ -48,6 +48,7 @@ const columns: List<Text> = ["street", "first", "last", "parity", "route", "note
 table Flaw   | column: Size | cell: Str      | why: Str {
   no_street  | 0            | " ."           | "the street is blank"
   nul_street | 0            | "Main\u{0} St" | "the street has a control character"
+  unit       | 0            | "Main St #3"   | "the street ends in a unit"
   bad_first  | 1            | "1AB"          | "\"1AB\" isn't a house number such as 12 or 12A"
   bad_last   | 2            | ""             | "\"\" isn't a house number such as 12 or 12A"
   bad_sides  | 3            | "both"         | "\"both\" isn't odd, even or mixed"

@@ -2,7 +2,7 @@
 // load.
 import csv
 import unicode
-import ./address { Street }
+import ./address { Street, ends_in_unit }
 import ./blank { is_filled, looks_blank, without_invisibles }
 import ./control { has_control }
 import ./house_number { HouseNumber }
@@ -17,6 +17,7 @@ pub type Reason =
   | wrong_cell_count(found: Size, expected: Size)
   | no_street
   | control_in_street
+  | unit_in_street
   | bad_number(Text)
   | bad_parity(Text)
   | invalid(InvalidRange)
@@ -29,6 +30,7 @@ Refusal is Shown {
       :wrong_cell_count(found, expected) => "expected {expected} cells, but found {found}"
       :no_street => "the street is blank"
       :control_in_street => "the street has a control character"
+      :unit_in_street => "the street ends in a unit"
       :bad_number(cell) => "\"{cell}\" isn't a house number such as 12 or 12A"
       :bad_parity(cell) => "\"{cell}\" isn't odd, even or mixed"
       :invalid(problem) => "{problem.message}"
@@ -183,7 +185,8 @@ fn Columns.read_range(self, row: [Text], line: Size) -> Range fails Reason {
   if row.size != @count { fail :wrong_cell_count(row.size, @count) }
 
   street = Street.parse(row[@street]) else {
-    fail if has_control(row[@street]) { Reason.control_in_street } else { Reason.no_street }
+    if has_control(row[@street]) { fail :control_in_street }
+    fail if ends_in_unit(row[@street]) { Reason.unit_in_street } else { Reason.no_street }
   }
 
   first = read_number(row[@first])

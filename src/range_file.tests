@@ -58,6 +58,16 @@ test "a control character is reported where a blank street or route would be" {
   expect refusals(row) == ["line 2 is refused: {why}"]
 }
 
+test "a unit is reported after a street's other faults, and before any other cell's" {
+  (row, why) = each(
+    ("Main St Apt 3,1,9,odd", "expected 5 cells, but found 4"),
+    ("\"Main St\nApt 3\",1,9,odd,C1", "a quoted cell runs on to line 3"),
+    ("Main\u{1} St Apt 3,1,9,odd,C1", "the street has a control character"),
+    ("Main St Apt 3,x,y,both,", "the street ends in a unit"),
+  )
+  expect refusals(row) == ["line 2 is refused: {why}"]
+}
+
 test "a control character in an ignored column does no harm" {
   expect load("street,first,last,parity,route,note\nMain St,1,9,odd,C1,\u{0}").index.ranges
     == [span("1", "9", :odd, "C1")]
