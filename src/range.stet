@@ -22,6 +22,8 @@ pub type Range {
   pub readonly route: Text,
 }
   claim is_control_free(@route)
+  // It holds a house, so an index that has it knows its street.
+  claim any number: HouseNumber { spans(@first, @last, @parity, number) }
 
 Range is Shown {
   fn text(self) -> Text {
@@ -79,10 +81,6 @@ pub fn Range.new(
   claim if fails :control_in_route { not is_control_free(route) }
 
   claim if succeeds {
-    any number: HouseNumber { result.holds(result.street.key, number) }
-  }
-
-  claim if succeeds {
     result.street == old street
       and result.first == first
       and result.last == last
@@ -94,9 +92,11 @@ pub fn Range.new(
   if looks_blank(route) { fail :no_route }
   if has_control(route) { fail :control_in_route }
 
-  range = Range { street, first, last, parity, route }
-  if range.lowest(:odd) is none and range.lowest(:even) is none { fail :empty }
-  range
+  has_odd = includes(parity, :odd) and lowest_on(:odd, first, last) is not none
+  has_even = includes(parity, :even) and lowest_on(:even, first, last) is not none
+  if not has_odd and not has_even { fail :empty }
+
+  Range { street, first, last, parity, route }
 }
 
 // Returns the range's lowest number on one side of the street, or none if it has none there.
