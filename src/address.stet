@@ -5,7 +5,7 @@ import unicode
 import ./blank { shows_nothing, without_invisibles }
 import ./control { a_part_is_control_free, has_control, is_control, is_control_free }
 import ./house_number { HouseNumber }
-import ./short_forms { shorten }
+import ./short_forms { counted_as, direction_of, group_of, shorten, shortened }
 import ./units { before_unit, without_units }
 
 pub type Street {
@@ -34,7 +34,11 @@ pub fn Street.parse(name: Str) -> Street? {
 pub fn ends_in_unit(name: Str) -> Bool { before_unit(spelling_of(name)) is not none }
 
 // Words are joined again, since a shortened direction may be an initial: "north e st" is "ne st".
-fn key_of(spelling: Str) -> Text { join_words(shorten(spelling.split(' ').list())) }
+fn key_of(spelling: Str) -> Text {
+  claim result.bytes == spaced(shortened(spelling.bytes.parts(' ')))
+
+  join_words(shorten(spelling.split(' ').list()))
+}
 
 // A name's words in lower case, with initials joined, and one space between each two. The rules for
 // whole words only see this, so they can't part two names that are spelled alike.

@@ -1,12 +1,17 @@
 // The words of a street's name that have several spellings. Each counts as its short form. Words
 // come here in lower case, with initials already joined.
+part short_form_rule
 
 // Returns a name's words, each in the one spelling that stands for all of its others.
 pub fn shorten(words: [Str]) -> List<Str> {
+  claim result.map(word => word.bytes) == shortened(words.map(word => word.bytes))
+
   List.filled_by(words.size, at => short_form(words, at))
 }
 
 fn short_form(words: [Str], at: Size) -> Str {
+  claim result.bytes == counted_as(words.map(word => word.bytes), at)
+
   if common_form(words[at]) is some(short) { return short }
   if at != 0 and at != words.size - 1 { return words[at] }
 
@@ -27,6 +32,8 @@ fn may_be_own_name(words: [Str], at: Size) -> Bool {
 
 // A common word's short form, or none for any other word.
 table common_form(word: Str) -> Str? {
+  claim result?.bytes == group_of(word)
+
   "alley" or "aly"            => "aly"
   "avenue" or "av" or "ave"   => "ave"
   "boulevard" or "blvd"       => "blvd"
@@ -50,6 +57,8 @@ table common_form(word: Str) -> Str? {
 
 // A direction's short form, or none for any other word.
 table direction_form(word: Str) -> Str? {
+  claim result?.bytes == direction_of(word)
+
   "north" or "n"      => "n"
   "south" or "s"      => "s"
   "east" or "e"       => "e"

@@ -120,17 +120,113 @@ pub proof fn initials_match_apart_or_together(
   prove spaced(words_of(apart)) == spaced(words_of(together))
 }
 
-// Two streets are never taken for one: names without initials that are written apart have the same
-// key only if they have the same words.
+// Two streets are never taken for one: names without single letters in a row, even once their
+// directions are shortened, have the same key only if they differ by nothing but listed spellings.
 pub proof fn other_words_are_another_street(name: Str, other: Str) {
   require is_plain(name), is_plain(other)
   require has_no_initials(words_of(name)), has_no_initials(words_of(other))
-  require words_of(name) != words_of(other)
+  require has_no_initials(shortened(words_of(name))), has_no_initials(shortened(words_of(other)))
+  require not differ_only_as_listed(words_of(name), words_of(other))
 
-  claim Street.parse(name)?.key != Street.parse(other)?.key
+  claim if Street.parse(name) is some(street) { Street.parse(other)?.key != street.key }
 
-  if words_of(name).size > 0 { spaced_splits_back(words_of(name)) }
-  if words_of(other).size > 0 { spaced_splits_back(words_of(other)) }
+  if words_of(name).size > 0 and words_of(other).size > 0 {
+    spaced_splits_back(words_of(name))
+    spaced_splits_back(words_of(other))
+    keys_tell_words_apart(words_of(name), words_of(other))
+  }
+}
+
+// Word for word, they're the same, in one group, or one direction at an end of the name.
+spec fn differ_only_as_listed(a: [List<u8>], b: [List<u8>]) -> Bool {
+  a.size == b.size and every i in 0..a.size {
+    is_same_word(a[i], b[i])
+      or ((i == 0 or i == a.size - 1)
+        and direction_of(a[i]) is not none
+        and direction_of(a[i]) == direction_of(b[i]))
+  }
+}
+
+spec fn is_same_word(a: [u8], b: [u8]) -> Bool {
+  a == b or (group_of(a) is not none and group_of(a) == group_of(b))
+}
+
+proof fn keys_tell_words_apart(a: [List<u8>], b: [List<u8>]) {
+  require a.size > 0, has_no_initials(shortened(a)), every word in a { not word.has(' ') }
+  require b.size > 0, has_no_initials(shortened(b)), every word in b { not word.has(' ') }
+
+  claim if spaced(shortened(a)) == spaced(shortened(b)) { differ_only_as_listed(a, b) }
+
+  spaced_splits_back(shortened(a))
+  spaced_splits_back(shortened(b))
+}
+
+// The laws from here on hold for any name. These are its words in lower case, with initials joined.
+spec fn words_in(spelling: Str) -> List<List<u8>> { spelling.bytes.parts(' ') }
+
+// The rules for common words, directions and units never part names that have the same words.
+pub proof fn names_spelled_alike_share_their_fate(name: Str, other: Str) {
+  require is_control_free(name), is_control_free(other)
+  require spelling_of(name) == spelling_of(other)
+
+  claim Street.parse(name)?.key == Street.parse(other)?.key
+}
+
+// Streets are the same if their words are, once common words and directions are shortened.
+pub proof fn short_forms_name_the_same_street(name: Str, other: Str) {
+  require shortened(words_in(spelling_of(name))) == shortened(words_in(spelling_of(other)))
+
+  claim if Street.parse(name) is some(a) and Street.parse(other) is some(b) { a.key == b.key }
+}
+
+// Any common word can be written in another of its spellings, wherever it stands.
+pub proof fn common_words_match_anywhere(name: Str, other: Str) {
+  spec a = words_in(spelling_of(name))
+  spec b = words_in(spelling_of(other))
+
+  require a.size == b.size and every i in 0..a.size { is_same_word(a[i], b[i]) }
+
+  claim if Street.parse(name) is some(x) and Street.parse(other) is some(y) { x.key == y.key }
+
+  same_words_shorten_alike(a, b)
+}
+
+proof fn same_words_shorten_alike(a: [List<u8>], b: [List<u8>]) {
+  require a.size == b.size and every i in 0..a.size { is_same_word(a[i], b[i]) }
+
+  claim shortened(a) == shortened(b)
+
+  prove every i in 0..a.size { group_of(a[i]) == group_of(b[i]) }
+  prove every i in 0..a.size { direction_of(a[i]) == direction_of(b[i]) }
+  prove every i in 0..a.size { counted_as(a, i) == counted_as(b, i) }
+}
+
+// "East St" is never "E St", and the same goes for any direction before any common words.
+pub proof fn east_st_is_never_e_st(name: Str, other: Str) {
+  spec a = words_in(spelling_of(name))
+  spec b = words_in(spelling_of(other))
+
+  require a.size == 2 and direction_of(a[0]) is not none and group_of(a[1]) is not none
+  require b.size == 2
+    and b[0] != a[0]
+    and direction_of(b[0]) is not none
+    and group_of(b[1]) is not none
+
+  claim if Street.parse(name) is some(street) { Street.parse(other)?.key != street.key }
+
+  own_name_is_kept(a)
+  own_name_is_kept(b)
+}
+
+proof fn own_name_is_kept(words: [List<u8>]) {
+  require words.size == 2, direction_of(words[0]) is not none, group_of(words[1]) is not none
+
+  claim spaced(shortened(words)).parts(' ').first() == words[0]
+
+  prove counted_as(words, 0) == words[0]
+  prove not counted_as(words, 1).has(' ') and counted_as(words, 1).size > 1
+
+  spaced_splits_back(shortened(words))
 }
 
 spec fn has_no_initials(words: [List<u8>]) -> Bool {
