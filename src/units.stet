@@ -3,14 +3,23 @@
 
 // Returns what comes before all of a spelling's units.
 pub fn without_units(spelling: Str) -> Str {
+  claim result == street_of(spelling)
+
   var street = spelling
-  while before_unit(street) is some(rest) { street = rest }
+  while before_unit(street) is some(rest) {
+    invariant street_of(street) == street_of(spelling)
+
+    street = rest
+  }
+
   street
 }
 
 // Returns what comes before the unit that a spelling ends in, or none if it doesn't end in one. The
 // first word is never part of a unit.
 pub fn before_unit(spelling: Str) -> Str? {
+  claim if result is some(rest) { rest.size < spelling.size }
+
   gap = try spelling.bytes.find_last_where(byte => byte is ' ' | '#')
   if not is_label(spelling[gap + 1..]) { return none }
 
@@ -37,4 +46,28 @@ table is_marker_word(word: Str) -> Bool {
   "ste" or "suite"     => true
   "lot" or "unit"      => true
   else                 => false
+}
+
+spec fn street_of(spelling: Str) -> Str {
+  decreases spelling.size
+
+  if before_unit(spelling) is some(rest) { street_of(rest) } else { spelling }
+}
+
+// One more unit changes nothing, whatever comes before it and however its marker is written. The
+// exception is a lone # after a marker word, since the two make one marker.
+pub proof fn a_unit_leaves_the_same_street(bare: Str, word: Str, label: Str, full: Str) {
+  require not bare.is_empty(), not bare.ends_with(" ")
+  require is_marker_word(word), is_label(label), not label.has(' '), not label.has('#')
+
+  spec has_word = full == "{bare} {word} {label}"
+    or full == "{bare} {word} #{label}"
+    or full == "{bare} {word} # {label}"
+  spec has_lone_hash =
+    (full == "{bare} #{label}" or full == "{bare} # {label}") and before_marker_word(bare) is none
+
+  require has_word or has_lone_hash
+
+  claim before_unit(full) == bare
+  claim without_units(full) == without_units(bare)
 }
