@@ -99,6 +99,14 @@ test "every kind of space ends an address's number, and is trimmed from an addre
   }
 }
 
+test "units are cut off in the right place, whatever character is in the street or the label" {
+  for char in characters().filter(char => not is_refused_control(char)) {
+    name = "{char}Ma{char}n {char}St{char}"
+    expect Address.parse("7 {name} Apt 3{char}")?.street.key
+      == Street.parse(if char == '#' { "{name} Apt 3#" } else { name })?.key
+  }
+}
+
 const apostrophes = "'‘’‛′＇ʼʻ`´"
 
 test "every style of apostrophe is the same, and isn't left out" {

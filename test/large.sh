@@ -38,3 +38,15 @@ code=0
 [ "$code" = 1 ]
 cmp expected err
 echo '100000 Main St: route C1' | cmp - out
+
+# Names have no limit on length, so a million units have to be set aside without reading the rest of
+# the address again for each.
+printf 'street,first,last,parity,route\nN Main St,1,9,odd,C1\n' > one.csv
+awk 'BEGIN {
+  printf "7 North Main Street"
+  for (n = 1; n <= 500000; n++) printf ", Apt %d#B", n
+  print ""
+}' > addresses
+
+"$PROGRAM" one.csv < addresses > out
+sed 's/$/: route C1/' addresses | cmp - out
