@@ -132,7 +132,7 @@ pub proof fn other_words_are_another_street(name: Str, other: Str) {
 
   if words_of(name).size > 0 and words_of(other).size > 0 {
     spaced_splits_back(words_of(name))
-    spaced_splits_back(words_of(other))
+    spaced_splits_back(words_of(other))  // So each spelling gives back its own name's words.
     keys_tell_words_apart(words_of(name), words_of(other))
   }
 }
@@ -215,7 +215,7 @@ pub proof fn east_st_is_never_e_st(name: Str, other: Str) {
   claim if Street.parse(name) is some(street) { Street.parse(other)?.key != street.key }
 
   own_name_is_kept(a)
-  own_name_is_kept(b)
+  own_name_is_kept(b)  // So each key begins with its direction as it was spelled.
 }
 
 proof fn own_name_is_kept(words: [List<u8>]) {

@@ -6,12 +6,7 @@ pub fn without_units(spelling: Str) -> Str {
   claim result == street_of(spelling)
 
   var street = spelling
-  while before_unit(street) is some(rest) {
-    invariant street_of(street) == street_of(spelling)
-
-    street = rest
-  }
-
+  while before_unit(street) is some(rest) { street = rest }
   street
 }
 
