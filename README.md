@@ -13,10 +13,13 @@ Build it with `stet build`, which writes tmp/main.
     Main St,2,12,even,C002
     Main St,12A,98,even,C003
     Elm St,1,40,mixed,C001
-    $ tmp/main examples/town.csv '12 Main St' '12a main st.' '100 Main St'
+    $ tmp/main examples/town.csv '12 Main St' '12a main street, apt 3' '100 Main St' '7 Mian St'
     12 Main St: route C002
-    12a main st.: route C003
+    12a main street, apt 3: route C003
     100 Main St: no route
+    7 Mian St: no route (unknown street)
+
+A street is unknown if no accepted range is on it. Plain "no route" is a gap on a known street.
 
 With no addresses on the command line, it reads one from each line of standard input. A refused row
 is reported on standard error, and the other rows still load:
@@ -26,9 +29,10 @@ is reported on standard error, and the other rows still load:
     routes: tmp/clash.csv: line 6 is refused: 98 Main St is already in 12A-98 even on Main St (route C003), from line 4
     98 Main St: route C003
 
-It exits with 0 if all was accepted ("no route" is an ordinary answer), with 1 if a row or an address
-was refused, and with 2 if the command line, the file or standard input can't be used. If its answers
-can't be written, it exits with 101, or with 141 if their reader has gone, as after `| head`.
+It exits with 0 if all was accepted ("no route" is an ordinary answer, on any street), with 1 if a row
+or an address was refused, and with 2 if the command line, the file or standard input can't be used.
+If its answers can't be written, it exits with 101, or with 141 if their reader has gone, as after
+`| head`.
 
 ## The rules
 - A house number is digits and at most one letter. 12A is even, and sorts after 12 and before 12B.
@@ -38,8 +42,9 @@ can't be written, it exits with 101, or with 141 if their reader has gone, as af
   same words, in any case. So "St.Paul St" is "ST PAUL ST.", but isn't "StPaul St".
 - Two or more words in a row that are each a single letter, A to Z, count as one word, anywhere in the
   name. So "N.W.", "N. W.", "N W" and "NW" are the same, and "K St N.E." is "K St NE".
-- Nothing else is joined. "N Ash St" isn't "Nash St", "10.5 Mile Rd" isn't "105 Mile Rd", and a house
-  number's suffix is no part of the street. Answers and conflicts show names as they were written.
+- Longer words and digits aren't joined. "N Ash St" isn't "Nash St", "10.5 Mile Rd" isn't "105 Mile
+  Rd", and a house number's suffix is no part of the street.
+- Answers and conflicts show names and addresses as they were written, units included.
 - The rule for initials has a limit: **initials that are written apart take in a single letter beside
   them.** "N.W. A St" reads as "NWA St", so it isn't "NW A St". Those are two streets, and an overlap
   between them isn't caught.
@@ -48,14 +53,35 @@ can't be written, it exits with 101, or with 141 if their reader has gone, as af
 - Invisible characters, such as a zero-width space, are ignored in an address, a street's name, a
   file's first, last and parity cells, and a column's name. So one doesn't part a number from its
   street. Of the library's readers, only `HouseNumber.parse` refuses them.
-- **Abbreviations aren't expanded**, since "St" may be Street or Saint. So "Main St" and "Main Street"
-  are different streets.
 - A street or a route with a control character that isn't white space, such as NUL, is refused. An
   address that has one is "not an address".
 - After the header, **a row has to fit on one line of the file.** CSV reads two ditto marks (") as
   quotes around all the lines between them, so those lines are refused together, as in "line 2 is
   refused: a quoted cell runs on to line 4". This rule has a limit too: **it also refuses a name or a
   note that a spreadsheet has wrapped,** in any column.
+
+### Common words, directions and units
+For these rules, words are counted after initials are joined.
+- The spellings in each of these groups are one word, anywhere in a name: Alley/Aly, Avenue/Av/Ave,
+  Boulevard/Blvd, Circle/Cir, Court/Ct, Drive/Dr, Fort/Ft, Highway/Hwy, Lane/Ln, Mount/Mt,
+  Parkway/Pkwy, Place/Pl, Road/Rd, Square/Sq, Street/Saint/St, Terrace/Ter, Trail/Trl, and Way. They
+  are the common words.
+- As a name's first or last word, North, South, East, West, Northeast, Northwest, Southeast and
+  Southwest count as N, S, E, W, NE, NW, SE and SW. One that's shortened to a letter joins a single
+  letter beside it, so "North E St" is "N E St".
+- A town can have both an East St and an E St, so a direction isn't shortened where it may be the
+  street's own name. That's when it's the only word, when the only other is a common word ("East St",
+  "Avenue North"), or when it's followed by just a common word and a direction ("South St NW"). This
+  rule has a limit: **"West Avenue N" isn't "W Avenue N",** and an overlap between them isn't caught.
+- **Other words don't match,** such as "Fifth" and "5th", or "Broad" and "Brd".
+- An address's units, as in "Bldg 2, Apt #3B", are set aside first. A unit is a marker and then a
+  label, at the end. The marker is Apt, Apartment, Bldg, Building, Fl, Floor, Lot, Rm, Room, Ste,
+  Suite or Unit, or #, or one of those words and then #, with or without spaces around the #. The
+  label is one word, without a #, that has a digit or is a single letter, A to Z. A street's first
+  word is never part of a unit, so "FL 50" is a street.
+- A range serves whole houses, so a street that ends in a unit is refused. This rule has a limit:
+  **"County Rd #12" has to be written without the #,** in files and addresses. As a row it's refused,
+  and as an address it's unit 12 on County Rd.
 
 NOTES.md has the finer points.
 
@@ -66,13 +92,15 @@ get, and [examples/demo.stet](examples/demo.stet) is a whole program that uses i
 
 | For | It has |
 |-|-|
-| The index | `Index.new()`, `add(range)`, which fails with a `Conflict`, `conflict_with(range)` and `route_for(address)` |
+| The index | `Index.new()`, `add(range)`, which fails with a `Conflict`, `conflict_with(range)`, `route_for(address)` and `has_street(street)` |
 | Ranges | `Range.new(street, first, last, parity, route)` |
 | Addresses | `Street.parse(name)`, `HouseNumber.parse(text)` and `Address.parse(text)` |
 | Files | `load(text)`, which returns an index of a CSV text's ranges, and the rows that it refused |
 
 To ask whether two `Street`s are the same, compare their `key`s, since `==` also compares the names
-as they were written.
+as they were written. An `Address` keeps what was written after its street in `units`, which lookups
+ignore. When `route_for` returns none, `has_street(address.street)` is true for a gap, and false for
+an unknown street.
 
 ## What's proved, and what's tested
 The proofs are about calls that return, and rely on the claims of Stet's own libraries. List
@@ -91,6 +119,7 @@ same key, which the next section covers.
   count as one.
 - No address is in two of an index's ranges.
 - A lookup returns the route of the range that holds the address, and none only if no range does.
+- `has_street` is true exactly when one of the index's ranges is on the street.
 - The index refuses a range exactly when it shares an address with one that's there. An odd range
   never clashes with an even one.
 - A conflict names the lowest shared address, and the existing range that holds it.
@@ -110,12 +139,28 @@ proved that:
 - Names with the same words are the same street, whatever their case and spacing.
 - Initials match whether they're written apart or together, if no other single letter is beside
   them.
-- Names with different words are different streets, if neither has two single letters in a row.
+- Two streets are different unless they match word for word, where the words of a group match, and so
+  do a direction's two forms at either end. That's if neither name has two single letters in a row,
+  before or after its directions are shortened.
 
 For any other name, those three are only tested, and so is the way that an accent is encoded. Tests
 try the case and the encoding of every character that Unicode has assigned, other than for private
 use, and draw spellings and mixes of the awkward ones. [src/street_rule.stet](src/street_rule.stet)
 has the laws.
+
+Once a name is in lower-case words, with its initials joined, these are proved, in ASCII or not:
+- Names with the same words are one street, or are all refused, if none has a control character.
+- Two streets are the same if their words are, once common words and directions are shortened as the
+  rules say. So a common word can have any of its spellings, anywhere.
+- "East St" is never "E St", and the same goes for any direction before any common word.
+- Adding a unit leaves the same words once all units are set aside. That leaves out a lone # after a
+  marker word, as in "Wood Lot #3", where the two make one marker.
+
+The rest of the rule for units is only tested: which words are markers and labels, which streets are
+refused, and cutting the units off an address as it was written. So it's tested, and not proved, that
+a whole address gets the same route with units as without. Names and addresses are compared with a
+model of all three rules, on every name of up to four words from a small list, and on longer drawn
+ones.
 
 ### Files and the command
 It's proved that:
@@ -134,4 +179,4 @@ the words and the order of the output, and the exit codes. Drawn files are compa
 their routes, refusals and line numbers, and drawn addresses with the command's exact output. Ditto
 marks are drawn into any cell, and invisible characters into any but a route. The built command is
 run on a hundred thousand refusals, and on a million ranges, which takes a few seconds and about
-260 MB.
+280 MB.
