@@ -3,16 +3,15 @@
 ## Open questions
 Each has the answer that the program gives today.
 
-- **Whose word is "Lot" in "1 Wood Lot #3"?** The unit's, since a marker may be a word and then #.
-  So that's an address on "Wood", even if a street named "Wood Lot" is loaded. "1 Wood Lot Unit 3"
-  finds it. In the same way "Wood Lot North" is a street, but "1 Wood Lot N" is lot N on "Wood".
-- **Is "North A South" the same street as "N A South"?** No. Initials are joined first, so the second
-  is "NA South", and NA isn't a single letter for the S to join. "North A South" is "N A S". An
-  overlap between the two isn't caught.
+- **What should "50 Lake" say if Lake St and Lake Ave both hold 50, on different routes?** The ticket
+  would give it both routes, which rule 1 forbids, and picking one could send mail to the wrong
+  carrier. So it gets neither, and keeps the answer that it had, "no route (unknown street)". The
+  library tells this case apart, as `:ambiguous`, so the command could have its own words for it.
 
 ## Rules that must always hold
 1. No address ever belongs to two routes.
 2. A lookup gives the route whose range holds the address, and says "no route" only if none does.
+   The address is taken as it's written, or else as rule 17 says.
 3. A range is refused as a conflict exactly when it shares an address with one that's already there.
    So odd and even ranges can span the same block, and a mixed one can clash with either.
 4. A conflict names a range that's really in the way, and an address that both hold.
@@ -32,7 +31,12 @@ Each has the answer that the program gives today.
 13. Names that have the same words, once initials are joined, are one street or are all refused.
 14. Apart from units, only the listed spellings of common words and directions make other words one
     street, and "East St" is never "E St".
-15. A street is called unknown exactly when no accepted range is on it.
+15. A street is called unknown exactly when no accepted range is on it, and either none is on it with
+    a common word added, or adding one gives the address several routes.
+16. An address whose street is known as it's written is taken as written, even in a gap.
+17. Any other address gets a route exactly when adding a common word at the end of its street, before
+    any units, gives it that route, and no common word gives it another.
+18. No word is added to a row's street, so rule 17 has no say in which rows load or are refused.
 
 ## Other rules
 - A range's ends needn't have its parity, so 100 to 199 can be given as odd and again as even.
@@ -52,8 +56,13 @@ Each has the answer that the program gives today.
   of "Park Ave S F.L. 2", which reads as "SFL 2".
 - A unit's # ends the word before it, even the first, so "K St N.W.#3" is on K St NW and "Broadway#3"
   is on Broadway.
+- "Wood Lot North" is a street, but "1 Wood Lot N" is lot N on "Wood".
 - A # that's in no unit is a character like any other, so "Route #9 N" isn't "Route # 9 N", and
   "#Apt" isn't a marker.
+- Any common word may be the one that's added, so "5 Rocky" finds Rocky Mount. A direction isn't
+  added, so "9 K St" doesn't find K St NW.
+- If two added words give an address the same route, it gets that route. Routes are the same only if
+  they're written alike, so C1 isn't c1.
 - Joined letters may spell a common word, so "S.T." is "Street", and so is the "South T" that begins
   a name.
 - Names have no limit on length, and each conflict keeps and prints the range in its way.

@@ -68,7 +68,9 @@ For these rules, words are counted after initials are joined.
   are the common words.
 - As a name's first or last word, North, South, East, West, Northeast, Northwest, Southeast and
   Southwest count as N, S, E, W, NE, NW, SE and SW. One that's shortened to a letter joins a single
-  letter beside it, so "North E St" is "N E St".
+  letter beside it, so "North E St" is "N E St". This rule has a limit: **"North A South" isn't "N A
+  South".** Initials are joined first, so the first is "NAS" and the second is "NA S". An overlap
+  between them isn't caught.
 - A town can have both an East St and an E St, so a direction isn't shortened where it may be the
   street's own name. That's when it's the only word, when the only other is a common word ("East St",
   "Avenue North"), or when it's followed by just a common word and a direction ("South St NW"). This
@@ -82,6 +84,8 @@ For these rules, words are counted after initials are joined.
 - A range serves whole houses, so a street that ends in a unit is refused. This rule has a limit:
   **"County Rd #12" has to be written without the #,** in files and addresses. As a row it's refused,
   and as an address it's unit 12 on County Rd.
+- The rule for markers has a limit as well: **"1 Wood Lot #3" is unit "Lot #3" on "Wood",** even if a
+  street named "Wood Lot" is loaded. "1 Wood Lot Unit 3" finds that street.
 
 NOTES.md has the finer points.
 

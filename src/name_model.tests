@@ -138,12 +138,12 @@ test "an address is the same house with any units after it" (
   name: Name,
   units: List<(Marker, Label)>,
 ) {
-  // A # would take a marker word before it into its unit, which NOTES.md has as an open question.
-  is_open = name.size > 1 and name[name.size - 1].0 == :lot
+  // A # would take a marker word before it into its unit, which README.md gives as a limit.
+  ends_in_marker = name.size > 1 and name[name.size - 1].0 == :lot
   bare = "12A {written(name).trim_end_chars(ascii_set(" ,."))}"
   var full = copy bare
   for i, (marker, label) in units {
-    if i == 0 and is_open and marker is :tight | :loose { full.add(" Unit ") }
+    if i == 0 and ends_in_marker and marker is :tight | :loose { full.add(" Unit ") }
     full.add("{marker.written}{label.written}")
   }
 
