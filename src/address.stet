@@ -5,7 +5,7 @@ import unicode
 import ./blank { shows_nothing, without_invisibles }
 import ./control { a_part_is_control_free, has_control, is_control, is_control_free }
 import ./house_number { HouseNumber }
-import ./short_forms { counted_as, direction_of, group_of, shorten, shortened }
+import ./short_forms { common_forms, counted_as, direction_of, group_of, shorten, shortened }
 import ./units { before_unit, without_units }
 
 pub type Street {
@@ -29,6 +29,16 @@ pub fn Street.parse(name: Str) -> Street? {
   if spelling.is_empty() or before_unit(spelling) is not none { return none }
 
   Street { name: unicode.trim(name), key: key_of(spelling) }
+}
+
+// Returns the keys that this street's name has with each common word added at its end.
+pub fn longer_keys(street: Street) -> List<Text> {
+  // The street's own key is no use here, since one more word changes which directions are
+  // shortened: "North Court" is "north ct", but "North Court St" is "n ct st". Any common word does
+  // the same.
+  key = key_of("{spelling_of(street.name)} st")
+  stem = key[..key.size - "st".size]
+  common_forms.map(word => "{stem}{word}")
 }
 
 pub fn ends_in_unit(name: Str) -> Bool { before_unit(spelling_of(name)) is not none }

@@ -1,7 +1,7 @@
 // Tries the rule for street names on every character of Unicode, from both sides: what mustn't make
 // another street, and what must.
 import unicode
-import ./address { Address, Street }
+import ./address { Address, Street, longer_keys }
 import ./range_file { Refusal, load }
 import ./samples { span }
 
@@ -104,6 +104,14 @@ test "units are cut off in the right place, whatever character is in the street 
     name = "{char}Ma{char}n {char}St{char}"
     expect Address.parse("7 {name} Apt 3{char}")?.street.key
       == Street.parse(if char == '#' { "{name} Apt 3#" } else { name })?.key
+  }
+}
+
+test "a common word is added as if it were written, whatever character is at the street's ends" {
+  for char in characters().filter(char => not is_refused_control(char)) {
+    name = "{char}North Elm {char}"
+    street = Street.parse(name) else panic("not a street")
+    expect (name, longer_keys(street).has(key("{name} Avenue"))) == (name, true)
   }
 }
 

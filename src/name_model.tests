@@ -1,6 +1,6 @@
 // Compares the reading of names and addresses with a model that's written from the ticket's words.
 // The model works on a list of the words that were meant, and never reads the text that they make.
-import ./address { Address, Street }
+import ./address { Address, Street, longer_keys }
 import ./samples { at }
 
 type Kind = common | direction | marker | hash | other
@@ -86,6 +86,11 @@ fn expect_as_modeled(meant: [Word], written: Str) {
   address = at("7 {written}")
   expect (written, address.street.key) == (written, model_key(words))
   expect "{address}" == "7 {written.trim()}"
+
+  longer = longer_keys(address.street)
+  for word in Word.all.filter(word => word.kind == :common) {
+    expect (written, longer.has(model_key(words + [copy word.plain]))) == (written, true)
+  }
 }
 
 test "every name of up to four words is read as the model reads it" {

@@ -30,6 +30,12 @@ fn may_be_own_name(words: [Str], at: Size) -> Bool {
   }
 }
 
+// Each common word once, in its short form.
+pub const common_forms: List<Text> = [
+  "aly", "ave", "blvd", "cir", "ct", "dr", "ft", "hwy", "ln", "mt", "pkwy", "pl", "rd", "sq", "st",
+  "ter", "trl", "way",
+]
+
 // A common word's short form, or none for any other word.
 table common_form(word: Str) -> Str? {
   claim result?.bytes == group_of(word)

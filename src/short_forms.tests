@@ -1,3 +1,4 @@
+import ./address { longer_keys }
 import ./samples { at }
 
 fn key(name: Str) -> Text { at("1 {name}").street.key }
@@ -26,6 +27,12 @@ test "two common words are one exactly when they're in the same group, wherever 
       expect (a, b, is_same) == (a, b, group_of_a == group_of_b)
     }
   }
+}
+
+test "a name's longer keys are those that it has with each common word, and no others" {
+  name = each("Main", "East", "E", "North Court", "Park Ave South", "North E", "M.L.", "Wood Lot")
+  expected = Set.of(spellings().map(((word, _)) => key("{name} {word}")))
+  expect longer_keys(at("1 {name}").street).sorted() == expected.keys().sorted()
 }
 
 test "only a whole word has a short form, and only a listed one" {
