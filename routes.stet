@@ -22,6 +22,7 @@ pub type Parity = range.Parity
 pub type InvalidRange = range.InvalidRange
 
 pub type Index = index.Index
+pub type Answer = index.Answer
 pub type Conflict = index.Conflict
 
 pub type Loaded = range_file.Loaded

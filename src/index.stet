@@ -1,7 +1,7 @@
 // The index of ranges, which finds an address's route and refuses a range that would give an
 // address a second one.
 import sorted
-import ./address { Address, Street }
+import ./address { Address, Street, longer_keys }
 import ./house_number { HouseNumber, Side, lowest_on }
 import ./range { Range }
 
@@ -35,6 +35,13 @@ Conflict is Shown {
   fn text(self) -> Text { "{@address} is already in {@existing}" }
 }
 
+// What `look_up` finds for an address.
+pub type Answer =
+  | route(Str)
+  | gap             // The street is known, but none of its ranges holds the number.
+  | unknown_street  // No range is on the street, even with a common word added.
+  | ambiguous       // Two common words would give the address different routes.
+
 // The order of the fields keeps each side of a street together, with its houses in order.
 data Place { street_key: Text, is_even: Bool, number: HouseNumber }
 
@@ -55,8 +62,33 @@ pub fn Index.new() -> Index {
   Index { ranges: [], by_end: sorted.SortedMap.new() }
 }
 
-// Returns the route that serves an address, or none if no range holds it.
+// Finds the route for an address on a piece of mail. If no range is on its street as it's written,
+// each common word is tried at the street's end, so "102 Main" finds Main St.
+pub fn Index.look_up(self, address: Address) -> Answer {
+  from self
+
+  if @route_for(address) is some(route) { return :route(route) }
+  if @has_street(address.street) { return :gap }
+
+  var answer = Answer.unknown_street
+  for key in longer_keys(address.street) {
+    if not @has_street_key(key) { continue }
+    if answer is :unknown_street { answer = :gap }
+
+    held = @lowest_held(key, address.number, address.number) else continue
+    route = @ranges[held.position].route
+
+    // No address may belong to two routes, and a guess could send mail to the wrong carrier.
+    if answer is :route(earlier) and earlier != route { return :ambiguous }
+    answer = :route(route)
+  }
+
+  answer
+}
+
+// Returns the route that serves an address as it's written, or none if no range holds it.
 pub fn Index.route_for(self, address: Address) -> Str? {
+  from self
   claim every range in @ranges {
     if range.holds(address.street.key, address.number) { result == range.route }
   }
@@ -74,8 +106,14 @@ pub fn Index.route_for(self, address: Address) -> Str? {
 pub fn Index.has_street(self, street: Street) -> Bool {
   claim result == any range in @ranges { range.street.key == street.key }
 
-  start = Place { street_key: street.key, is_even: false, number: HouseNumber { whole: 0 } }
-  @by_end.iter().at_least(start).first() is some(entry) and entry.key.street_key == street.key
+  @has_street_key(street.key)
+}
+
+fn Index.has_street_key(self, street_key: Str) -> Bool {
+  claim result == any range in @ranges { range.street.key == street_key }
+
+  start = Place { street_key, is_even: false, number: HouseNumber { whole: 0 } }
+  @by_end.iter().at_least(start).first() is some(entry) and entry.key.street_key == street_key
 }
 
 // Adds a range, unless it shares an address with one that's already here, even on the same route.

@@ -69,3 +69,25 @@ test "the lowest and highest numbers can be used" {
   index = index_of([span("0", "9223372036854775807Z", :mixed)])
   expect index.route_for(at(each("0 Main St", "9223372036854775807Z Main St"))) == "C1"
 }
+
+test "an address gets no route if two added words give it different ones, in any order" {
+  words = each(["Aly", "Rd", "Way"], ["Way", "Aly", "Rd"], ["Rd", "Way", "Aly"])
+  index = index_of([
+    span("1", "99", :mixed, "C1", on: "Lake {words[0]}"),
+    span("1", "49", :mixed, "C1", on: "Lake {words[1]}"),
+    span("1", "9", :odd, "c1", on: "Lake {words[2]}"),
+  ])
+  expect index.look_up(at(each("9 Lake", "9 Lake Apt 3"))) == :ambiguous
+  expect index.look_up(at(each("8 Lake", "9A Lake", "50 Lake"))) == :route("C1")
+  expect index.look_up(at("100 Lake")) == :gap
+}
+
+test "a row without a common word is a street of its own, and is then taken as written" {
+  var index = index_of([span("1", "99", :mixed, "C1")])
+  expect index.look_up(at(each("7 Main", "50 Main"))) == :route("C1")
+
+  index.add(span("1", "9", :mixed, "C2", on: "Main"))
+  expect index.look_up(at("7 Main")) == :route("C2")
+  expect index.look_up(at("50 Main")) == :gap
+  expect index.look_up(at("7 Main St")) == :route("C1")
+}

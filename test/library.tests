@@ -1,6 +1,6 @@
 // Uses all that README.md offers, through `import routes`, which shows only what a user can see.
 import routes {
-  Address, BadFile, Conflict, HouseNumber, Index, InvalidRange, Parity, Range, Street,
+  Address, Answer, BadFile, Conflict, HouseNumber, Index, InvalidRange, Parity, Range, Street,
 }
 
 fn main_st(first: Str, last: Str, parity: Parity, route: Str) -> Range {
@@ -37,4 +37,18 @@ test "a user can tell an unknown street from a gap" {
   typo = Address.parse("8 Mian St") else panic("not an address")
   expect index.route_for(gap) is none and index.has_street(gap.street)
   expect index.route_for(typo) is none and not index.has_street(typo.street)
+}
+
+test "a user can look up an address that leaves off its common word" {
+  rows = "street,first,last,parity,route\nLake St,1,99,odd,C1\nLake Ave,51,149,odd,C2\n"
+  index = routes.load(rows).index
+  (written, expected) = each(
+    ("7 Lake, Apt 3", Answer.route("C1")),
+    ("8 Lake", Answer.gap),
+    ("51 Lake", Answer.ambiguous),
+    ("7 Lkae", Answer.unknown_street),
+  )
+  address = Address.parse(written) else panic("not an address")
+  expect index.look_up(address) == expected
+  expect index.route_for(address) is none and not index.has_street(address.street)
 }
