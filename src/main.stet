@@ -37,8 +37,12 @@ fn read_address(written: [u8]) -> Address? {
 fn is_line_break(char: Char) -> Bool { char is '\n'..='\r' | '\u{85}' | '\u{2028}' | '\u{2029}' }
 
 fn verdict_on(index: Index, address: Address) -> Text {
-  if index.route_for(address) is some(route) { return "route {route}" }
-  if index.has_street(address.street) { "no route" } else { "no route (unknown street)" }
+  match index.look_up(address) {
+    :route(route) => "route {route}"
+    :gap => "no route"
+    // Either way no range is on the street as it's written, so a sorter has to look at its name.
+    :unknown_street | :ambiguous => "no route (unknown street)"
+  }
 }
 
 // Prints one line about an address, and returns false if it isn't one.

@@ -489,7 +489,7 @@ test "a street with no accepted range is unknown, and a gap on another isn't" wi
       ("3 Oak St", unknown),
       ("11 Pine St", "no route"),
       ("2 Pine St", "no route"),
-      ("3 Pine", unknown),
+      ("3 Pine", "route C3"),
       ("3 Zinc St", unknown),
     ],
     ["line 3 is refused: the first number is after the last"],
@@ -646,5 +646,142 @@ test "a row is refused if its street ends in a unit" with scenarios {
       "line 2 is refused: the street ends in a unit",
       "line 4 is refused: the street ends in a unit",
     ],
+  )
+}
+
+test "a street is found without its common word" with scenarios {
+  expect_answers(
+    ["Main St,101,199,odd,C1", "Main Street,100,112,even,C2", "Main St,112A,198,even,C3"],
+    [
+      ("101 Main", "route C1"),
+      ("112 MAIN.", "route C2"),
+      ("112a main", "route C3"),
+      ("200 Main", "no route"),
+      ("102 Mian", unknown),
+      ("102 Main St", "route C2"),
+    ],
+  )
+}
+
+test "the word is added before any units, and the longer name is matched as any other"
+    with scenarios {
+  expect_answers(
+    [
+      "N Elm Ave,1,99,mixed,C1",
+      "Saint Charles Avenue,1,99,mixed,C2",
+      "M.L. King Dr,1,99,mixed,C3",
+      "Court St,1,9,mixed,C4",
+    ],
+    [
+      ("7 North Elm, Apt 3", "route C1"),
+      ("7 N. Elm#3", "route C1"),
+      ("100 N Elm Apt 3", "no route"),
+      ("5 St Charles Bldg 2, Ste 200", "route C2"),
+      ("8 ML King", "route C3"),
+      ("2 Court", "route C4"),
+    ],
+  )
+}
+
+test "a direction that's left alone finds the street that it names" with scenarios {
+  expect_answers(
+    [
+      "East St,1,99,mixed,C1",
+      "E St,1,99,mixed,C2",
+      "West Ave,1,99,mixed,C3",
+      "North Park Rd,1,99,mixed,C4",
+    ],
+    [
+      ("3 East", "route C1"),
+      ("3 E", "route C2"),
+      ("3 West", "route C3"),
+      ("3 W", unknown),
+      ("3 N Park", "route C4"),
+    ],
+  )
+}
+
+test "only one word is added, at the end, and none is dropped or swapped" with scenarios {
+  expect_answers(
+    [
+      "K St NW,1,99,mixed,C1",
+      "N Main St,1,99,mixed,C2",
+      "Elm St,1,99,mixed,C3",
+      "Oak Street Rd,1,99,mixed,C4",
+      "Cedar Loop,1,99,mixed,C5",
+      "Ash,1,99,mixed,C6",
+    ],
+    [
+      ("9 K NW", unknown),
+      ("9 K St", unknown),
+      ("5 Main", unknown),
+      ("5 Elm Ave", unknown),
+      ("5 Oak", unknown),
+      ("5 Oak St", "route C4"),
+      ("5 Cedar", unknown),
+      ("5 Ash St", unknown),
+    ],
+  )
+}
+
+test "a street that's known as it's written is taken as written, even in a gap" with scenarios {
+  expect_answers(
+    ["Broadway,1,499,mixed,C1", "Broadway Ave,500,699,mixed,C2"],
+    [
+      ("60 Broadway", "route C1"),
+      ("600 Broadway", "no route"),
+      ("600 Broadway Ave", "route C2"),
+      ("60 Broadway Ave", "no route"),
+    ],
+  )
+}
+
+test "a refused row isn't found by adding a word" with scenarios {
+  expect_answers(
+    [
+      "Oak St,1,99,mixed,C1",
+      "Pine Ave,1,99,both,C2",
+      "Elm Rd,1,99,odd,C3",
+      "Elm Road,51,151,odd,C4",
+    ],
+    [
+      ("5 Oak", "route C1"),
+      ("5 Pine", unknown),
+      ("51 Elm", "route C3"),
+      ("101 Elm", "no route"),
+      ("Oak", "not an address such as 12A Main St"),
+    ],
+    [
+      "line 3 is refused: \"both\" isn't odd, even or mixed",
+      "line 5 is refused: 51 Elm Road is already in 1-99 odd on Elm Rd (route C3), from line 4",
+    ],
+  )
+}
+
+test "of two streets that a word could make, the one that holds the number is found"
+    with scenarios {
+  expect_answers(
+    ["Lake St,1,99,mixed,C1", "Lake Ave,200,299,mixed,C2"],
+    [("50 Lake", "route C1"), ("250 Lake", "route C2"), ("150 Lake", "no route")],
+  )
+}
+
+test "no route is guessed when two added words give different ones" with scenarios {
+  expect_answers(
+    ["Lake St,1,99,mixed,C1", "Lake Ave,50,149,even,C2", "Lake Rd,1,9,mixed,C1"],
+    [
+      ("50 Lake", unknown),
+      ("50 Lake, Apt 3", unknown),
+      ("50 Lake Ave", "route C2"),
+      ("51 Lake", "route C1"),
+      ("5 Lake", "route C1"),
+    ],
+  )
+}
+
+test "a marker word before a # is the unit's, so the word is added before it" with scenarios {
+  expect_answers(
+    ["Wood Lot,1,9,odd,C1", "Wood St,1,9,odd,C2"],
+    [("1 Wood Lot #3", "route C2"), ("1 Wood Lot Unit 3", "route C1")],
   )
 }
