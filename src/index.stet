@@ -56,6 +56,33 @@ pub spec fn overlap(a: Range, b: Range) -> Bool {
   }
 }
 
+// Whether an answer is the right one for a house that may be on any of these streets.
+spec fn is_right(
+  answer: Answer,
+  ranges: [Range],
+  street_keys: [Text],
+  number: HouseNumber,
+) -> Bool {
+  match answer {
+    :route(route) => any range in ranges { may_hold(range, street_keys, number) }
+      and every range in ranges {
+        if may_hold(range, street_keys, number) { range.route == route }
+      }
+    :gap => any range in ranges { street_keys.has(range.street.key) }
+      and not any range in ranges { may_hold(range, street_keys, number) }
+    :unknown_street => not any range in ranges { street_keys.has(range.street.key) }
+    :ambiguous => any a in ranges {
+      any b in ranges {
+        may_hold(a, street_keys, number) and may_hold(b, street_keys, number) and a.route != b.route
+      }
+    }
+  }
+}
+
+spec fn may_hold(range: Range, street_keys: [Text], number: HouseNumber) -> Bool {
+  street_keys.has(range.street.key) and range.holds(range.street.key, number)
+}
+
 pub fn Index.new() -> Index {
   claim result.ranges.is_empty()
 
@@ -67,15 +94,31 @@ pub fn Index.new() -> Index {
 pub fn Index.look_up(self, address: Address) -> Answer {
   from self
 
+  spec street_keys = if @has_street(address.street) {
+    [address.street.key]
+  } else {
+    longer_keys(address.street)
+  }
+
+  claim is_right(result, @ranges, street_keys, address.number)
+
   if @route_for(address) is some(route) { return :route(route) }
   if @has_street(address.street) { return :gap }
+  @look_up_among(longer_keys(address.street), address.number)
+}
+
+fn Index.look_up_among(self, street_keys: [Text], number: HouseNumber) -> Answer {
+  from self
+  claim is_right(result, @ranges, street_keys, number)
 
   var answer = Answer.unknown_street
-  for key in longer_keys(address.street) {
+  for at, key in street_keys {
+    invariant answer is not :ambiguous and is_right(answer, @ranges, street_keys[..at], number)
+
     if not @has_street_key(key) { continue }
     if answer is :unknown_street { answer = :gap }
 
-    held = @lowest_held(key, address.number, address.number) else continue
+    held = @lowest_held(key, number, number) else continue
     route = @ranges[held.position].route
 
     // No address may belong to two routes, and a guess could send mail to the wrong carrier.
