@@ -33,11 +33,21 @@ pub fn Street.parse(name: Str) -> Street? {
 
 // Returns the keys that this street's name has with each common word added at its end.
 pub fn longer_keys(street: Street) -> List<Text> {
+  spec words = words_in(spelling_of(street.name))
+
+  claim result.size == common_forms.size
+  claim every i, word in common_forms { result[i].bytes == key_with(words, word.bytes) }
+
   // The street's own key is no use here, since one more word changes which directions are
   // shortened: "North Court" is "north ct", but "North Court St" is "n ct st". Any common word does
   // the same.
   key = key_of("{spelling_of(street.name)} st")
   stem = key[..key.size - "st".size]
+  prove every word in common_forms { stem.bytes + word.bytes == key_with(words, word.bytes) } by {
+    only_the_last_word_differs(words, word.bytes)
+    only_the_last_word_differs(words, "st")
+  }
+
   common_forms.map(word => "{stem}{word}")
 }
 

@@ -229,6 +229,43 @@ proof fn own_name_is_kept(words: [List<u8>]) {
   spaced_splits_back(shortened(words))
 }
 
+// The key of a name that has these words and then one more.
+spec fn key_with(words: [List<u8>], word: List<u8>) -> [u8] { spaced(shortened(words + [word])) }
+
+// A street's longer keys take in every spelling of every common word, and no other word.
+pub proof fn longer_keys_add_a_common_word(street: Street, word: List<u8>) {
+  spec words = words_in(spelling_of(street.name))
+
+  claim if group_of(word) is not none {
+    any key in longer_keys(street) { key.bytes == key_with(words, word) }
+  }
+
+  claim every form in common_forms { group_of(form.bytes) is not none }
+
+  if group_of(word) is some(short) {
+    only_the_last_word_differs(words, word)
+    only_the_last_word_differs(words, short)
+    prove any form in common_forms { form.bytes == short }
+  }
+}
+
+// Whichever common word is added to a name, the words before it count the same.
+proof fn only_the_last_word_differs(words: [List<u8>], word: List<u8>) {
+  require words.size > 0, group_of(word) is not none
+
+  spec short = group_of(word) else []
+  spec before = shortened(words + ["st"])[..words.size]
+
+  claim key_with(words, word) == spaced(before) + " " + short
+
+  prove every i in 0..words.size {
+    counted_as(words + [word], i) == counted_as(words + ["st"], i)
+  }
+
+  prove counted_as(words + [word], words.size) == short
+  prove shortened(words + [word]) == before + [short]
+}
+
 spec fn has_no_initials(words: [List<u8>]) -> Bool {
   every i in 1..words.size {
     not (is_single_letter(words[i - 1]) and is_single_letter(words[i]))
