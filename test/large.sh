@@ -23,6 +23,20 @@ check() {
 check 25000 20
 check 1 500000
 
+# Addresses that leave off their common word, among many streets whose names begin with theirs.
+awk 'BEGIN {
+  print "street,first,last,parity,route" > "ranges.csv"
+  for (s = 100000; s > 0; s--) {
+    printf "N Elm %d Aly,1,99,odd,A%d\nN Elm %d Way,51,149,odd,W%d\n", s, s, s, s > "ranges.csv"
+    printf "1 North Elm %d: route A%d\n149 N Elm %d #3: route W%d\n", s, s, s, s
+    printf "2 N Elm %d: no route\n51 N Elm %d: no route (unknown street)\n", s, s
+    print "1 N Elm: no route (unknown street)"
+  }
+}' > expected
+
+cut -d: -f1 expected | "$PROGRAM" ranges.csv > out
+cmp expected out
+
 # A flood of refusals is reported in full, each with its own line and the line that it clashes with.
 awk 'BEGIN {
   print "street,first,last,parity,route" > "clashes.csv"
@@ -50,3 +64,7 @@ awk 'BEGIN {
 
 "$PROGRAM" one.csv < addresses > out
 sed 's/$/: route C1/' addresses | cmp - out
+
+sed 's/ Street//' addresses > shorter
+"$PROGRAM" one.csv < shorter > out
+sed 's/$/: route C1/' shorter | cmp - out
