@@ -262,7 +262,6 @@ proof fn only_the_last_word_differs(words: [List<u8>], word: List<u8>) {
     counted_as(words + [word], i) == counted_as(words + ["st"], i)
   }
 
-  prove counted_as(words + [word], words.size) == short
   prove shortened(words + [word]) == before + [short]
 }
 
