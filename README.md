@@ -13,13 +13,15 @@ Build it with `stet build`, which writes tmp/main.
     Main St,2,12,even,C002
     Main St,12A,98,even,C003
     Elm St,1,40,mixed,C001
-    $ tmp/main examples/town.csv '12 Main St' '12a main street, apt 3' '100 Main St' '7 Mian St'
+    $ tmp/main examples/town.csv '12 Main St' '12a main street, apt 3' '7 Elm' '100 Main St' '7 Mian St'
     12 Main St: route C002
     12a main street, apt 3: route C003
+    7 Elm: route C001
     100 Main St: no route
     7 Mian St: no route (unknown street)
 
-A street is unknown if no accepted range is on it. Plain "no route" is a gap on a known street.
+A street is unknown if no accepted range is on it, and adding a word such as St or Ave doesn't settle
+which street is meant. Plain "no route" is a gap on a known street.
 
 With no addresses on the command line, it reads one from each line of standard input. A refused row
 is reported on standard error, and the other rows still load:
@@ -87,6 +89,21 @@ For these rules, words are counted after initials are joined.
 - The rule for markers has a limit as well: **"1 Wood Lot #3" is unit "Lot #3" on "Wood",** even if a
   street named "Wood Lot" is loaded. "1 Wood Lot Unit 3" finds that street.
 
+### Addresses that leave off St or Ave
+If no accepted range is on an address's street as it's written, the address gets the route that it
+would get with a common word added at the end of its street, before any units. So "102 Main" finds
+Main St, and "7 North Elm, Apt 3" finds N Elm Ave.
+- If an added word gives a known street, but no such street holds the number, the answer is plain "no
+  route". If no common word gives a known street, the street is unknown.
+- The longer name is matched by the rules above, so "3 East" finds East St, and "3 E" finds E St.
+- Only one word is added, only at the end, and none is dropped or swapped. "9 K NW" doesn't find K St
+  NW, "5 Main" doesn't find N Main St, and "5 Main Ave" doesn't find Main St.
+- A street that's known as it's written is taken as written, even in a gap. With both Broadway and
+  Broadway Ave loaded, "600 Broadway" is on Broadway.
+- With both Lake St and Lake Ave loaded, "50 Lake" gets the route of whichever holds 50. **If both do,
+  on different routes, it gets neither,** and says "no route (unknown street)". Ask again with the word.
+- This is for addresses only. A row for "Main" is a street of its own.
+
 NOTES.md has the finer points.
 
 ## The library
@@ -96,15 +113,18 @@ get, and [examples/demo.stet](examples/demo.stet) is a whole program that uses i
 
 | For | It has |
 |-|-|
-| The index | `Index.new()`, `add(range)`, which fails with a `Conflict`, `conflict_with(range)`, `route_for(address)` and `has_street(street)` |
+| The index | `Index.new()`, `add(range)`, which fails with a `Conflict`, `conflict_with(range)`, `look_up(address)`, `route_for(address)` and `has_street(street)` |
 | Ranges | `Range.new(street, first, last, parity, route)` |
 | Addresses | `Street.parse(name)`, `HouseNumber.parse(text)` and `Address.parse(text)` |
 | Files | `load(text)`, which returns an index of a CSV text's ranges, and the rows that it refused |
 
 To ask whether two `Street`s are the same, compare their `key`s, since `==` also compares the names
 as they were written. An `Address` keeps what was written after its street in `units`, which lookups
-ignore. When `route_for` returns none, `has_street(address.street)` is true for a gap, and false for
-an unknown street.
+ignore.
+
+`look_up` answers as the command does, and adds a missing common word. Its `Answer` is
+`:route(route)`, `:gap`, `:unknown_street`, or `:ambiguous` if two words would give different routes.
+`route_for` and `has_street` take a street only as it's written, and add no word.
 
 ## What's proved, and what's tested
 The proofs are about calls that return, and rely on the claims of Stet's own libraries. List
@@ -122,13 +142,20 @@ same key, which the next section covers.
 - No street's name and no range's route has a control character. Here and below, white space doesn't
   count as one.
 - No address is in two of an index's ranges.
-- A lookup returns the route of the range that holds the address, and none only if no range does.
+- `route_for` returns the route of the range that holds the address, and none only if no range does.
 - `has_street` is true exactly when one of the index's ranges is on the street.
+- If an address's street is known as it's written, `look_up` gives the route that `route_for` does, or
+  else a gap.
+- Otherwise it goes by the streets that an added word can make, which the next section covers. It
+  gives a route exactly when some of their ranges hold the number and all of those have that route,
+  and is ambiguous exactly when two of those disagree. The street is unknown exactly when none of
+  those streets has a range.
 - The index refuses a range exactly when it shares an address with one that's there. An odd range
   never clashes with an even one.
 - A conflict names the lowest shared address, and the existing range that holds it.
 - A refused range changes nothing. An accepted one's addresses all get its route, and no addition
-  changes the route of an address that had one.
+  changes the route of an address that had one as it's written. (An address that relied on an added
+  word can lose its route or get another, as "7 Main" does once a row for "Main" is added.)
 
 Splitting an address into its number and its street is only tested, and so is ignoring invisible
 characters outside a street's name. The index is also compared with a model that lists every house.
@@ -159,6 +186,11 @@ Once a name is in lower-case words, with its initials joined, these are proved, 
 - "East St" is never "E St", and the same goes for any direction before any common word.
 - Adding a unit leaves the same words once all units are set aside. That leaves out a lone # after a
   marker word, as in "Wood Lot #3", where the two make one marker.
+- The streets that `look_up` tries for an unknown one are exactly those that its words make with one
+  common word after them, in any of its spellings.
+
+That this is the same as writing the word into the address is only tested: beside every character,
+and on drawn towns, against a model that writes in each spelling and asks again.
 
 The rest of the rule for units is only tested: which words are markers and labels, which streets are
 refused, and cutting the units off an address as it was written. So it's tested, and not proved, that

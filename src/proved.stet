@@ -3,7 +3,8 @@ import ./address { Address, longer_keys }
 import ./index { Index, overlap }
 import ./range { Range }
 
-// Whether a new range is accepted or refused, mail that had a route still goes to that route.
+// Whether a new range is accepted or refused, mail that had a route as it's written still goes to
+// that route.
 pub fn adding_never_moves_mail(take index: Index, range: Range, address: Address) -> Bool {
   claim result
 
