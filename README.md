@@ -131,8 +131,8 @@ The proofs are about calls that return, and rely on the claims of Stet's own lib
 positions and arithmetic that aren't proved safe are checked at run time.
 
 ### Numbers, ranges and the index
-These are proved for every index, range and address. "The same street" means that two names have the
-same key, which the next section covers.
+These are proved for every index, range and address. They take two names for one street only if the
+rules above match them. So "Fifth Ave" and "5th Ave" are two streets, and both can hold number 1.
 - `HouseNumber.parse` reads a number exactly when it's digits that fit in a signed 64-bit integer and
   at most one letter. It gets their value, and a printed one reads back the same.
 - Houses sort by their number. A suffixed one is on its plain number's side, and sorts by its letter
@@ -146,10 +146,9 @@ same key, which the next section covers.
 - `has_street` is true exactly when one of the index's ranges is on the street.
 - If an address's street is known as it's written, `look_up` gives the route that `route_for` does, or
   else a gap.
-- Otherwise it goes by the streets that an added word can make, which the next section covers. It
-  gives a route exactly when some of their ranges hold the number and all of those have that route,
-  and is ambiguous exactly when two of those disagree. The street is unknown exactly when none of
-  those streets has a range.
+- Otherwise `look_up` tries every street that an added common word can make. If the ranges that hold
+  the number there all have one route, it gives that route, and if they disagree, it's ambiguous. If
+  none holds the number, it's a gap, or an unknown street if those streets have no range at all.
 - The index refuses a range exactly when it shares an address with one that's there. An odd range
   never clashes with an even one.
 - A conflict names the lowest shared address, and the existing range that holds it.
@@ -170,27 +169,29 @@ proved that:
 - Names with the same words are the same street, whatever their case and spacing.
 - Initials match whether they're written apart or together, if no other single letter is beside
   them.
-- Two streets are different unless they match word for word, where the words of a group match, and so
-  do a direction's two forms at either end. That's if neither name has two single letters in a row,
-  before or after its directions are shortened.
+- Two names are different streets if they differ by more than the spelling of common words, or of a
+  direction at either end. This leaves out names with two single letters in a row, even once a
+  direction is shortened, such as "M L King Dr" and "North E St".
 
 For any other name, those three are only tested, and so is the way that an accent is encoded. Tests
 try the case and the encoding of every character that Unicode has assigned, other than for private
 use, and draw spellings and mixes of the awkward ones. [src/street_rule.stet](src/street_rule.stet)
 has the laws.
 
-Once a name is in lower-case words, with its initials joined, these are proved, in ASCII or not:
+The next rules are proved for any name, in ASCII or not. They start from its words, in lower case and
+with initials joined:
 - Names with the same words are one street, or are all refused, if none has a control character.
 - Two streets are the same if their words are, once common words and directions are shortened as the
   rules say. So a common word can have any of its spellings, anywhere.
 - "East St" is never "E St", and the same goes for any direction before any common word.
-- Adding a unit leaves the same words once all units are set aside. That leaves out a lone # after a
-  marker word, as in "Wood Lot #3", where the two make one marker.
+- Adding a unit, after a space, leaves the same words once all units are set aside. The exception is
+  a # after a marker word, as in "Wood Lot #3", where the two make one marker.
 - The streets that `look_up` tries for an unknown one are exactly those that its words make with one
   common word after them, in any of its spellings.
 
-That this is the same as writing the word into the address is only tested: beside every character,
-and on drawn towns, against a model that writes in each spelling and asks again.
+It's only tested that an address with a missing word gets the route that it would get with the word
+written in. Tests try that beside every character, and on drawn towns, against a model that writes in
+each spelling and asks again.
 
 The rest of the rule for units is only tested: which words are markers and labels, which streets are
 refused, and cutting the units off an address as it was written. So it's tested, and not proved, that
@@ -201,18 +202,21 @@ ones.
 ### Files and the command
 It's proved that:
 - When a file loads, its ranges and its refusals add up to the number of its rows, leaving out the
-  header and blank rows. Its ranges, at one line each, and the lines that its refusals name add up
-  to the number of lines that those rows take.
+  header and blank rows. The lines add up too, counting one for each range and all that a refusal
+  names. **The header may take several lines,** so if a stray quote in it closes further down, the
+  rows in between can be lost with no message.
 - Each conflict names a range in the index, and an address that it holds.
 - If the command's lookups end without an error, it has logged as many messages as there are refused
   rows, and the system has accepted all of its answers. If it was given addresses on its command
   line, it has printed as many lines as there are addresses.
 - No address or route can put a line feed or a carriage return into an answer.
 
-Those proofs count rows and lines, and say little about what's in them. These are only tested: which
-range a row becomes, which rows and files are refused and why, line numbers, reading standard input,
-the words and the order of the output, and the exit codes. Drawn files are compared with a model of
-their routes, refusals and line numbers, and drawn addresses with the command's exact output. Ditto
-marks are drawn into any cell, and invisible characters into any but a route. The built command is
-run on a hundred thousand refusals, and on a million ranges, which takes a few seconds and about
-280 MB.
+Those proofs count rows and lines, and say little about what's in them. So **it's only tested that the
+command prints the route that `look_up` gives.** These are only tested too: which range a row becomes,
+which rows and files are refused and why, line numbers, reading standard input, the words and the
+order of the output, and the exit codes.
+
+Drawn files are compared with a model of their routes, refusals and line numbers, and drawn addresses
+with the command's exact output. Ditto marks are drawn into any cell below the header, and invisible
+characters into any but a route. The built command is run on a hundred thousand refusals, and on a
+million ranges, which takes a few seconds and about 280 MB.
