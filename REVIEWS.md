@@ -48,3 +48,45 @@ warning, and exit with 0.
    routes, so it looks like a typo. This is the open question in NOTES.md.
 7. **A wrapped note costs its row.** `Main St,1,9,odd,C1,"a⏎b"` is refused, with a message, though
    the column is ignored. README.md gives this as a limit.
+
+## 2027-01-06, at 2107136
+No bug found. This review looked where the one above didn't.
+
+### What was tried
+- The ticket's two "must hold" rules, against a build from before it (57ea1b8), on 500 drawn files
+  and 100,000 addresses. Every refusal, exit code and answer on a known street was the same.
+- 60,000 drawn names with ligatures, Hangul, stray accents, invisible characters and unusual spaces.
+  Each one that made an address got the same answer with and without units, however its accents
+  were encoded.
+- The command kept running, on a terminal and on a pipe that's fed a byte at a time. Each answer came
+  at once. With its file replaced meanwhile, it went on with the ranges that it had loaded. A reader
+  that stalled for 7 s still got all of 50,000 refusals and 200,000 answers.
+- Odd file names, `--`, and empty or unquoted arguments. Files in UTF-16, or with semicolons, a
+  `sep=` line or a closing Ctrl-Z. Numbers such as 1.0 and "1,000". A conflict on a name of 200,000
+  letters, which was printed whole.
+- Ten million ranges (59 s and 3.5 GB). 200,000 columns, three million blank rows, and a quote that
+  runs on for a million lines (under 1 s).
+- The library from another project: adding to a copy of a loaded index, asking for "12 Main" after
+  each addition, and reading a printed address back.
+
+### For the owner to decide
+These follow the rules as they're written too, and are numbered on from the list above. The first
+four give no warning, and exit with 0.
+
+8. **A file that's cut short in its last route gives another route.** Without its last two bytes,
+   examples/town.csv answers "7 Elm St: route C00", and not C001. The only sign is that the file
+   doesn't end in a line break, which CSV allows.
+9. **A direction that's typed against the number reads as a suffix.** With 1 to 99 loaded on both
+   Main St and N Main St, "12N Main St" gets Main St's route.
+10. **A word is added even to a name that ends in one.** With only Oak St Ct loaded, "5 Oak St" gets
+    its route, though the mail may be for an Oak St that's missing from the file.
+11. **More rows slip past the check for overlaps,** as in cases 2 and 4. "NW 5th Ave", "North West 5th
+    Ave" and "North-West 5th Ave" load as three streets. The ditto marks ” and 〃 load as names.
+12. **A refused row can send its mail to another street's carrier.** With `Broadway,1,999,both,C1`
+    and `Broadway Ave,1,999,mixed,C2`, the first row is refused for its parity, with a message.
+    "600 Broadway" then gets route C2, and the answer shows no doubt.
+13. **A spreadsheet's error loads as a route.** `Main St,1,9,odd,#N/A` gives "1 Main St: route #N/A",
+    and a later row with the real route is refused as the conflict.
+14. **A file can hold only one town.** A zip column is ignored like any other. With Main St 1 to 9
+    under one zip and 1 to 19 under another, the second row is refused, with a message, and both
+    towns' "1 Main St" get the first one's route.
