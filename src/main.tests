@@ -785,3 +785,35 @@ test "a marker word before a # is the unit's, so the word is added before it" wi
     [("1 Wood Lot #3", "route C2"), ("1 Wood Lot Unit 3", "route C1")],
   )
 }
+
+// Expects a file to be refused whole, with no answer for a street that's in it.
+fn expect_unusable(lines: [Str], why: Str) {
+  with_tool(() => {
+    write_file("r.csv", "{lines.join("\n")}\n")
+    expected = CommandResult { exit_code: 2, stderr: "routes: r.csv: {why}\n" }
+    expect run_command("r.csv '1 Main St' '1 Elm St'") == expected
+    expect run_command("r.csv", input: "1 Elm St\n") == expected
+  })
+}
+
+test "a stray quote in the header gets the file refused" with scenarios {
+  expect_unusable(
+    [
+      "street,first,last,parity,route,\"note",
+      "Main St,1,9,odd,C1,",
+      "Main St,2,8,even,C2,\"",
+      "Elm St,1,9,odd,C3,",
+    ],
+    "line 1: a quoted cell in the first row runs on to line 3",
+  )
+}
+
+test "it's named before the columns that it hides, and below any blank rows" with scenarios {
+  expect_unusable(
+    [
+      "", "\"", "\",,", "street,first,last,\"parity,route", "Main St,1,9,odd,\"",
+      "Elm St,1,9,odd,C3",
+    ],
+    "line 4: a quoted cell in the first row runs on to line 5",
+  )
+}
