@@ -85,9 +85,9 @@ pub fn load(text: Str) -> Loaded fails BadFile {
     1 + result.index.ranges.size + result.refused.size == rows.size
   }
 
-  // Nor is a line: a range stands for just one, and the refusals name all the others.
+  // Nor is a line: the header and each range stand for just one, and the refusals name the others.
   claim if succeeds {
-    rows[0] + result.index.ranges.size + result.refused.sum(lines_named) == rows.sum()
+    1 + result.index.ranges.size + result.refused.sum(lines_named) == rows.sum()
   }
 
   // A conflict names a range that's still in the index, and an address that it holds.
@@ -103,7 +103,7 @@ pub fn load(text: Str) -> Loaded fails BadFile {
   while next_row(edit reader) {
     invariant 1 + index.ranges.size + refused.size + filled_rows(reader.remaining()).size
       == rows.size
-    invariant rows[0]
+    invariant 1
         + index.ranges.size
         + refused.sum(lines_named)
         + filled_rows(reader.remaining()).sum()
