@@ -17,9 +17,9 @@ Each has the answer that the program gives today.
 4. A conflict names a range that's really in the way, and an address that both hold.
 5. A refused range changes nothing, and an accepted one is never lost.
 6. 12A is even, and sorts after 12 and before 12B, in lookups and overlaps alike.
-7. No row of a file and no address is dropped without a word. After the header, each line that isn't
-   blank is one loaded range, or is among the lines that a refusal names, unless it's part of a blank
-   row or the whole file is refused.
+7. No row of a file and no address is dropped without a word. In a file that loads, each line that
+   isn't blank or part of a blank row is the one-line header, is one loaded range, or is among the
+   lines that a refusal names.
 8. Initials name the same street with or without periods or spaces between them, in lookups and
    overlaps alike, up to the limit in README.md. A direction that's shortened to one letter joins a
    single letter beside it. No other words are joined.
@@ -78,6 +78,9 @@ Each has the answer that the program gives today.
   U+FF0D. The soft hyphen isn't one, since it's invisible.
 - A file is UTF-8 CSV. Its first row names the columns, in any order and case, and other columns are
   ignored. A missing or repeated column, or broken quoting, refuses the whole file.
+- A header that takes several lines is reported before a missing or repeated column, and before any
+  fault below it. If the header's own quoting is broken, there's no telling where it ends, so the
+  file is refused for the quoting.
 - A row that takes several lines is refused for that before any other reason. A street that ends in
   a unit is reported after its other faults, and before those of the numbers, parity and route.
 - A lone CR in a quoted cell doesn't make a row take two lines. A file's line ends at LF or CR LF, as

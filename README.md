@@ -57,10 +57,15 @@ If its answers can't be written, it exits with 101, or with 141 if their reader 
   street. Of the library's readers, only `HouseNumber.parse` refuses them.
 - A street or a route with a control character that isn't white space, such as NUL, is refused. An
   address that has one is "not an address".
-- After the header, **a row has to fit on one line of the file.** CSV reads two ditto marks (") as
-  quotes around all the lines between them, so those lines are refused together, as in "line 2 is
-  refused: a quoted cell runs on to line 4". This rule has a limit too: **it also refuses a name or a
-  note that a spreadsheet has wrapped,** in any column.
+
+### A file's rows
+- **A row has to fit on one line of the file.** CSV reads two ditto marks (") as quotes around all the
+  lines between them, so those lines are refused together, as in "line 2 is refused: a quoted cell
+  runs on to line 4". This rule has a limit: **it also refuses a name or a note that a spreadsheet has
+  wrapped,** in any column.
+- A header that takes several lines gets the whole file refused, as in "line 1: a quoted cell in the
+  first row runs on to line 3". Blank rows above it are skipped. This rule has the same limit: **it
+  also refuses a column's name that a spreadsheet has wrapped.**
 
 ### Common words, directions and units
 For these rules, words are counted after initials are joined.
@@ -202,9 +207,8 @@ ones.
 ### Files and the command
 It's proved that:
 - When a file loads, its ranges and its refusals add up to the number of its rows, leaving out the
-  header and blank rows. The lines add up too, counting one for each range and all that a refusal
-  names. **The header may take several lines,** so if a stray quote in it closes further down, the
-  rows in between can be lost with no message.
+  header and blank rows. The lines add up too, counting one for the header, one for each range and
+  all that a refusal names.
 - Each conflict names a range in the index, and an address that it holds.
 - If the command's lookups end without an error, it has logged as many messages as there are refused
   rows, and the system has accepted all of its answers. If it was given addresses on its command
@@ -217,6 +221,6 @@ which rows and files are refused and why, line numbers, reading standard input, 
 order of the output, and the exit codes.
 
 Drawn files are compared with a model of their routes, refusals and line numbers, and drawn addresses
-with the command's exact output. Ditto marks are drawn into any cell below the header, and invisible
+with the command's exact output. Ditto marks are drawn into any cell, the header's too, and invisible
 characters into any but a route. The built command is run on a hundred thousand refusals, and on a
 million ranges, which takes a few seconds and about 280 MB.

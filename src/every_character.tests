@@ -89,12 +89,14 @@ test "every kind of space ends an address's number, and is trimmed from an addre
 
     header = ["street", "first", "last", "parity", "route"].map(cell => "\"{s}{cell}{s}\"")
     row = ["Main St", "1", "9", "odd", "C1"].map(cell => "\"{s}{cell}{s}\"")
-    loaded = load("{header.join(",")}\n{row.join(",")}")
+    text = "{header.join(",")}\n{row.join(",")}"
     if s == '\n' {
-      // The header may take several lines, but a row may not.
-      expect loaded.refused == [Refusal { line: 12, reason: :runs_on(22) }]
+      // Neither the header nor a row may take several lines.
+      expect load(text) fails :header_runs_on(1, 11)
+      expect load("street,first,last,parity,route\n{row.join(",")}").refused
+        == [Refusal { line: 2, reason: :runs_on(12) }]
     } else {
-      expect loaded.index.ranges == [span("1", "9", :odd, "C1")]
+      expect load(text).index.ranges == [span("1", "9", :odd, "C1")]
     }
   }
 }

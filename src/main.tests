@@ -332,7 +332,8 @@ test "ditto marks get their rows refused, and the other rows load" with scenario
   })
 }
 
-test "so do ditto marks in a column of notes, though the header may be wrapped" with scenarios {
+test "so do ditto marks in a column of notes, but a wrapped header gets the file refused"
+    with scenarios {
   lines = [
     "street,first,last,parity,route,\"carrier",
     "notes\"",
@@ -346,9 +347,15 @@ test "so do ditto marks in a column of notes, though the header may be wrapped" 
   with_tool(() => {
     write_file("r.csv", "{lines.join("\r\n")}\r\n")
     expect run_command("r.csv '1 Main St' '1 Elm St' '1 Oak St'") == CommandResult {
+      exit_code: 2,
+      stderr: "routes: r.csv: line 1: a quoted cell in the first row runs on to line 2\n",
+    }
+
+    write_file("r.csv", "{lines[0]} {lines[1..].join("\r\n")}\r\n")
+    expect run_command("r.csv '1 Main St' '1 Elm St' '1 Oak St'") == CommandResult {
       exit_code: 1,
       stdout: "1 Main St: route C1\n1 Elm St: route C5\n1 Oak St: no route (unknown street)\n",
-      stderr: "routes: r.csv: line 4 is refused: a quoted cell runs on to line 6\n",
+      stderr: "routes: r.csv: line 3 is refused: a quoted cell runs on to line 5\n",
     }
   })
 }

@@ -42,12 +42,18 @@ Refusal is Shown {
 }
 
 // Why none of a file can be used. After broken quoting, there's no telling where its rows end.
-pub type BadFile = not_csv(csv.ParseError) | missing_column(Text) | repeated_column(Text)
+pub type BadFile =
+  | not_csv(csv.ParseError)
+  | header_runs_on(line: Size, last_line: Size)
+  | missing_column(Text)
+  | repeated_column(Text)
 
 BadFile is Shown {
   fn text(self) -> Text {
     match self {
       :not_csv(error) => "line {error.line}: {error.kind.message()}"
+      :header_runs_on(line, last_line) =>
+        "line {line}: a quoted cell in the first row runs on to line {last_line}"
       :missing_column(name) => "the first row has no column named {name}"
       :repeated_column(name) => "the first row has more than one column named {name}"
     }
@@ -96,7 +102,7 @@ pub fn load(text: Str) -> Loaded fails BadFile {
   }
 
   var reader = csv.reader(text, ',')
-  columns = Columns.of_header(if next_row(edit reader) { reader.row } else { [] })
+  columns = Columns.of_header(if next_row(edit reader) { reader.row } else { [] }, reader.line)
 
   var index = Index.new(), refused = List<Refusal>()
   var lines = List<Size>()  // The line that each of the index's ranges came from.
@@ -151,10 +157,23 @@ fn next_row(edit reader: csv.Reader) -> Bool fails BadFile {
   }
 }
 
+// Returns a row's last line, or none if it ends on the line where it begins. Two stray quotes or
+// ditto marks make one cell of the lines between them, which may have been meant as rows.
+fn runs_on_to(row: [Text], line: Size) -> Size? {
+  spec taken = lines_taken(row.map(cell => cell.bytes))
+
+  claim if result is some(last_line) { taken == last_line - line + 1 } else { taken == 1 }
+
+  line_breaks = row.sum(cell => cell.count("\n"))
+  if line_breaks > 0 { line + line_breaks } else { none }
+}
+
 // Where each field is in a row, and how many cells a row has.
 type Columns { street: Size, first: Size, last: Size, parity: Size, route: Size, count: Size }
 
-fn Columns.of_header(header: [Text]) -> Columns fails BadFile {
+fn Columns.of_header(header: [Text], line: Size) -> Columns fails BadFile {
+  if runs_on_to(header, line) is some(last_line) { fail :header_runs_on(line, last_line) }
+
   names = header.map(cell => keyword(cell))
   Columns {
     street: find_column(names, "street"),
@@ -178,10 +197,7 @@ fn Columns.read_range(self, row: [Text], line: Size) -> Range fails Reason {
   claim if fails reason { lines_named(Refusal { line, reason }) == taken }
   claim never fails :conflict(_, _)
 
-  // Two ditto marks make one cell of the lines between them, which may have been meant as rows.
-  line_breaks = row.sum(cell => cell.count("\n"))
-  if line_breaks > 0 { fail :runs_on(line + line_breaks) }
-
+  if runs_on_to(row, line) is some(last_line) { fail :runs_on(last_line) }
   if row.size != @count { fail :wrong_cell_count(row.size, @count) }
 
   street = Street.parse(row[@street]) else {

@@ -91,6 +91,20 @@ test "a file that's refused whole says where its fault is" {
   expect complaint(header + "Main St,1,9,odd,C1\n\n\"Elm\" St,1,9,odd,C2\n").starts_with("line 4: ")
 }
 
+test "a header that runs on is reported before its columns, and before any fault lower down" {
+  columns = each("street,first,last,parity,route", "street", "route,route")
+  below = each("", "Main St,x,9,odd,C1,", "\"Elm\" St,1,9,odd,C2,", "\"Elm St")
+  expect complaint("{columns},\"a\nnote\"\n{below}")
+    == "line 1: a quoted cell in the first row runs on to line 2"
+}
+
+test "a header whose own quoting is broken has no last line, so it's refused for the quoting" {
+  stray = "street,first,last,parity,route,\"note\nMain St,1,9,odd,C1,\n"
+  expect complaint(stray) == "line 1: a quote isn't closed"
+  expect complaint(stray + "\"Elm St\",1,9,odd,C2,\n")
+    == "line 3: there's text after a cell's closing quote"
+}
+
 type Digit = Int where 0 <= it <= 9
 
 test "every row is either accepted or reported" (rows: List<(Digit, Digit, Parity, Bool)>) {
