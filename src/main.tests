@@ -824,3 +824,50 @@ test "it's named before the columns that it hides, and below any blank rows" wit
     "line 4: a quoted cell in the first row runs on to line 5",
   )
 }
+
+test "a ditto mark that a spreadsheet has quoted is no street" with scenarios {
+  expect_answers(
+    [
+      "Main St,1,9,odd,C1",
+      "\"\"\"\",5,19,odd,C2",
+      "\u{3003},21,29,odd,C2",
+      "大通,1,9,odd,甲",
+      "101,1,9,odd,7",
+    ],
+    [
+      ("5 Main St", "route C1"),
+      ("11 Main St", "no route"),
+      ("11 \"", unknown),
+      ("21 \u{3003}", unknown),
+      ("1 大通", "route 甲"),
+      ("1 101", "route 7"),
+    ],
+    [
+      "line 3 is refused: the street has no letter or digit",
+      "line 4 is refused: the street has no letter or digit",
+    ],
+  )
+}
+
+test "nor is it a route, though it may be a note" with scenarios {
+  lines = [
+    "\"",
+    "\",,",
+    "street,first,last,parity,route,note",
+    "Elm St,1,9,odd,\"\"\"\",",
+    "Elm St,1,9,odd,”,",
+    "Elm St,1,9,odd,C-2,\"\"\"\"",
+    "Oak St,1,9,odd,--,",
+  ]
+
+  with_tool(() => {
+    write_file("r.csv", "{lines.join("\r\n")}\r\n")
+    expect run_command("r.csv '1 Elm St' '1 Oak St'") == CommandResult {
+      exit_code: 1,
+      stdout: "1 Elm St: route C-2\n1 Oak St: {unknown}\n",
+      stderr: [4, 5, 7]
+        .map(line => "routes: r.csv: line {line} is refused: the route has no letter or digit\n")
+        .join(""),
+    }
+  })
+}
