@@ -81,6 +81,14 @@ pub spec fn is_in_the_way(reason: Reason, ranges: [Range]) -> Bool {
     and conflict.existing.holds(conflict.address.street.key, conflict.address.number)
 }
 
+pub spec fn has_letter_or_digit(text: Str) -> Bool {
+  any char in text.chars { unicode.is_letter(char) or unicode.is_digit(char) }
+}
+
+pub spec fn is_named(range: Range) -> Bool {
+  has_letter_or_digit(range.street.name) and has_letter_or_digit(range.route)
+}
+
 // The first row names the columns street, first, last, parity and route, in any order. Of two rows
 // that conflict, the earlier one stays.
 pub fn load(text: Str) -> Loaded fails BadFile {
@@ -101,6 +109,9 @@ pub fn load(text: Str) -> Loaded fails BadFile {
     every refusal in result.refused { is_in_the_way(refusal.reason, result.index.ranges) }
   }
 
+  // No mail is filed under a bare mark, or sent to one.
+  claim if succeeds { every range in result.index.ranges { is_named(range) } }
+
   var reader = csv.reader(text, ',')
   columns = Columns.of_header(if next_row(edit reader) { reader.row } else { [] }, reader.line)
 
@@ -115,6 +126,7 @@ pub fn load(text: Str) -> Loaded fails BadFile {
         + filled_rows(reader.remaining()).sum()
       == rows.sum()
     invariant every refusal in refused { is_in_the_way(refusal.reason, index.ranges) }
+    invariant every range in index.ranges { is_named(range) }
 
     range = columns.read_range(reader.row, reader.line) catch reason {
       refused.push(Refusal { line: reader.line, reason })
@@ -193,7 +205,7 @@ fn find_column(names: [Text], name: Str) -> Size fails BadFile {
 fn Columns.read_range(self, row: [Text], line: Size) -> Range fails Reason {
   spec taken = lines_taken(row.map(cell => cell.bytes))
 
-  claim if succeeds { taken == 1 }
+  claim if succeeds { taken == 1 and is_named(result) }
   claim if fails reason { lines_named(Refusal { line, reason }) == taken }
   claim never fails :conflict(_, _)
 

@@ -1,0 +1,87 @@
+// A street or a route in a file has to name something. These tests put other things in those cells,
+// and ask what became of the row.
+import unicode
+import ./address { Street }
+import ./range_file { load }
+import ./samples { span }
+
+type Column = street | route
+
+// Returns the reason that a row is refused with if it has this text in one cell, or "loads".
+fn outcome(column: Column, text: Str) -> Text {
+  cell = "\"{text.replace("\"", "\"\"")}\""
+  row = if column == :street { "{cell},1,9,odd,C1" } else { "Main St,1,9,odd,{cell}" }
+  loaded = load("street,first,last,parity,route\n{row}")
+  refusal = loaded.refused.first() else return "loads"
+  expect loaded.index.ranges.is_empty()
+  "{refusal}".trim_prefix("line 2 is refused: ")
+}
+
+// Unicode files these under letters, but they look like apostrophes and ditto marks.
+const raised_marks = "\u{2b9}\u{2ba}\u{2bb}\u{2bc}\u{2bd}\u{2ee}"
+
+fn expected_alone(column: Column, char: Char) -> Text {
+  category = unicode.category(char).label
+  if char == '\n' { return "a quoted cell runs on to line 3" }
+  if char.is_space() or unicode.is_default_ignorable(char) { return "the {column.name} is blank" }
+  if column == :street and char is '.' | ',' { return "the street is blank" }
+  if category == "Cc" { return "the {column.name} has a control character" }
+
+  is_letter = category.starts_with("L") and not raised_marks.contains("{char}")
+  if is_letter or category == "Nd" { "loads" } else { "the {column.name} has no letter or digit" }
+}
+
+test "a character by itself is a street or a route exactly when it's a letter or a digit" {
+  column = each(Column.all)
+  for code in 0..0x11_0000 {
+    char = Char.of(u32(code)) else continue
+    if code >= 0x1_0000 and unicode.category(char).label is "Cn" | "Co" { continue }
+    expect (char, outcome(column, "{char}")) == (char, expected_alone(column, char))
+  }
+}
+
+type Kind = naming | mark | period | blank | control
+
+table Piece | text: Str  | kind: Kind {
+  letter    | "n"        | :naming
+  accented  | "É"        | :naming
+  han       | "甲"       | :naming
+  digit     | "7"        | :naming
+  arabic    | "\u{663}"  | :naming
+  quote     | "\""       | :mark
+  curly     | "\u{201d}" | :mark
+  ditto     | "\u{3003}" | :mark
+  okina     | "\u{2bb}"  | :mark
+  dash      | "-"        | :mark
+  period    | "."        | :period
+  space     | " "        | :blank
+  no_break  | "\u{a0}"   | :blank
+  invisible | "\u{200b}" | :blank
+  filler    | "\u{3164}" | :blank
+  nul       | "\u{0}"    | :control
+}
+
+type Pieces = List<Piece> where it.size <= 5
+
+fn expected(column: Column, pieces: [Piece]) -> Text {
+  kinds = pieces.map(piece => piece.kind)
+  if kinds.has(:control) { return "the {column.name} has a control character" }
+  if kinds.all(kind => kind == :blank or (kind == :period and column == :street)) {
+    return "the {column.name} is blank"
+  }
+
+  if kinds.has(:naming) { "loads" } else { "the {column.name} has no letter or digit" }
+}
+
+test "any mix of marks is refused, and loads with a letter or a digit anywhere in it" (
+  column: Column,
+  pieces: Pieces,
+) {
+  expect outcome(column, pieces.map(piece => piece.text).join("")) == expected(column, pieces)
+}
+
+test "only a file's rows are held to this, and a caller may use any name" {
+  name = each("\"", "--")
+  expect Street.parse(name)?.name == name
+  expect span("1", "9", :odd, route: name).route == name
+}
