@@ -66,6 +66,9 @@ If its answers can't be written, it exits with 101, or with 141 if their reader 
 - A header that takes several lines gets the whole file refused, as in "line 1: a quoted cell in the
   first row runs on to line 3". Blank rows above it are skipped. This rule has the same limit: **it
   also refuses a column's name that a spreadsheet has wrapped.**
+- A row is refused if its street or its route has no letter and no digit, in any script. That catches
+  "--", and a ditto mark that's curly or that a spreadsheet has quoted. This is for files only, so
+  `Street.parse` and `Range.new` accept such names.
 
 ### Common words, directions and units
 For these rules, words are counted after initials are joined.
@@ -210,6 +213,7 @@ It's proved that:
   header and blank rows. The lines add up too, counting one for the header, one for each range and
   all that a refusal names.
 - Each conflict names a range in the index, and an address that it holds.
+- Every street and route that loads has a character that Unicode calls a letter or a digit.
 - If the command's lookups end without an error, it has logged as many messages as there are refused
   rows, and the system has accepted all of its answers. If it was given addresses on its command
   line, it has printed as many lines as there are addresses.

@@ -6,6 +6,7 @@ pub module
 import ./src/address
 import ./src/house_number
 import ./src/index
+import ./src/placeholder
 import ./src/range
 import ./src/range_file
 
@@ -28,6 +29,7 @@ pub type Conflict = index.Conflict
 pub type Loaded = range_file.Loaded
 pub type Refusal = range_file.Refusal
 pub type Reason = range_file.Reason
+pub type Placeholder = placeholder.Placeholder
 pub type BadFile = range_file.BadFile
 
 // Returns an index of a CSV text's ranges, and the rows that it refused. The first row names the

@@ -45,16 +45,18 @@ fn Span.houses(self) -> List<Int> {
 const columns: List<Text> = ["street", "first", "last", "parity", "route", "note"]
 
 // A way to spoil a row, by putting `cell` in one of its columns.
-table Flaw   | column: Size | cell: Str      | why: Str {
-  no_street  | 0            | " ."           | "the street is blank"
-  nul_street | 0            | "Main\u{0} St" | "the street has a control character"
-  unit       | 0            | "Main St #3"   | "the street ends in a unit"
-  bad_first  | 1            | "1AB"          | "\"1AB\" isn't a house number such as 12 or 12A"
-  bad_last   | 2            | ""             | "\"\" isn't a house number such as 12 or 12A"
-  bad_sides  | 3            | "both"         | "\"both\" isn't odd, even or mixed"
-  no_route   | 4            | " "            | "the route is blank"
-  nul_route  | 4            | "\u{0}"        | "the route has a control character"
-  extra      | 5            | "see,above"    | "expected 6 cells, but found 7"
+table Flaw     | column: Size | cell: Str      | why: Str {
+  no_street    | 0            | " ."           | "the street is blank"
+  nul_street   | 0            | "Main\u{0} St" | "the street has a control character"
+  unit         | 0            | "Main St #3"   | "the street ends in a unit"
+  ditto_street | 0            | "\"\"\"\""     | "the street has no letter or digit"
+  bad_first    | 1            | "1AB"          | "\"1AB\" isn't a house number such as 12 or 12A"
+  bad_last     | 2            | ""             | "\"\" isn't a house number such as 12 or 12A"
+  bad_sides    | 3            | "both"         | "\"both\" isn't odd, even or mixed"
+  no_route     | 4            | " "            | "the route is blank"
+  nul_route    | 4            | "\u{0}"        | "the route has a control character"
+  dash_route   | 4            | "--"           | "the route has no letter or digit"
+  extra        | 5            | "see,above"    | "expected 6 cells, but found 7"
 }
 
 type Row =

@@ -1,6 +1,5 @@
 // A street or a route in a file has to name something. These tests put other things in those cells,
 // and ask what became of the row.
-import unicode
 import ./address { Street }
 import ./range_file { load }
 import ./samples { span }

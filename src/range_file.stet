@@ -7,6 +7,7 @@ import ./blank { is_filled, looks_blank, without_invisibles }
 import ./control { has_control }
 import ./house_number { HouseNumber }
 import ./index { Conflict, Index }
+import ./placeholder { Placeholder }
 import ./range { InvalidRange, Parity, Range }
 
 pub data Loaded { index: Index, refused: List<Refusal> }
@@ -17,10 +18,12 @@ pub type Reason =
   | wrong_cell_count(found: Size, expected: Size)
   | no_street
   | control_in_street
+  | placeholder_street(Placeholder)
   | unit_in_street
   | bad_number(Text)
   | bad_parity(Text)
   | invalid(InvalidRange)
+  | placeholder_route(Placeholder)
   | conflict(Conflict, existing_line: Size)
 
 Refusal is Shown {
@@ -30,10 +33,12 @@ Refusal is Shown {
       :wrong_cell_count(found, expected) => "expected {expected} cells, but found {found}"
       :no_street => "the street is blank"
       :control_in_street => "the street has a control character"
+      :placeholder_street(placeholder) => "the street {placeholder.message}"
       :unit_in_street => "the street ends in a unit"
       :bad_number(cell) => "\"{cell}\" isn't a house number such as 12 or 12A"
       :bad_parity(cell) => "\"{cell}\" isn't odd, even or mixed"
       :invalid(problem) => "{problem.message}"
+      :placeholder_route(placeholder) => "the route {placeholder.message}"
       :conflict(conflict, existing_line) => "{conflict}, from line {existing_line}"
     }
 
@@ -110,7 +115,9 @@ pub fn load(text: Str) -> Loaded fails BadFile {
   }
 
   // No mail is filed under a bare mark, or sent to one.
-  claim if succeeds { every range in result.index.ranges { is_named(range) } }
+  claim if succeeds {
+    every range in result.index.ranges { is_named(range) }
+  }
 
   var reader = csv.reader(text, ',')
   columns = Columns.of_header(if next_row(edit reader) { reader.row } else { [] }, reader.line)
@@ -212,17 +219,31 @@ fn Columns.read_range(self, row: [Text], line: Size) -> Range fails Reason {
   if runs_on_to(row, line) is some(last_line) { fail :runs_on(last_line) }
   if row.size != @count { fail :wrong_cell_count(row.size, @count) }
 
-  street = Street.parse(row[@street]) else {
-    if has_control(row[@street]) { fail :control_in_street }
-    fail if ends_in_unit(row[@street]) { Reason.unit_in_street } else { Reason.no_street }
-  }
-
+  street = read_street(row[@street])
   first = read_number(row[@first])
   last = read_number(row[@last])
   parity = Parity.from_name(keyword(row[@parity])) else fail :bad_parity(row[@parity])
-  Range.new(street, first, last, parity, unicode.trim(row[@route])) catch problem {
+  route = unicode.trim(row[@route])
+  range = Range.new(street, first, last, parity, route) catch problem {
+    // A placeholder is reported where a blank route would be, which is before an empty range.
+    if problem is :empty { check_route(route) }
     fail Reason.invalid(problem)
   }
+
+  check_route(route)
+  range
+}
+
+fn read_street(cell: Str) -> Street fails Reason {
+  street = Street.parse(cell)
+  if street is none and has_control(cell) { fail :control_in_street }
+  if street is none and not ends_in_unit(cell) { fail :no_street }
+  if Placeholder.of(unicode.trim(cell)) is some(found) { fail :placeholder_street(found) }
+  street else fail :unit_in_street
+}
+
+fn check_route(route: Str) fails Reason {
+  if Placeholder.of(route) is some(found) { fail :placeholder_route(found) }
 }
 
 fn read_number(cell: Str) -> HouseNumber fails Reason {

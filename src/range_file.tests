@@ -58,6 +58,20 @@ test "a control character is reported where a blank street or route would be" {
   expect refusals(row) == ["line 2 is refused: {why}"]
 }
 
+test "so is a placeholder" {
+  (cell, what) = each(("--", "has no letter or digit"), ("\u{201d}", "has no letter or digit"))
+  (row, why) = each(
+    ("?,1,9,odd", "expected 5 cells, but found 4"),
+    ("?,x,9,odd,", "the street {what}"),
+    ("Main St Apt 3,1,9,odd,?", "the street ends in a unit"),
+    ("Main St,1,9,both,?", "\"both\" isn't odd, even or mixed"),
+    ("Main St,9,1,odd,?", "the first number is after the last"),
+    ("Main St,2,2,odd,?", "the route {what}"),
+    ("\"?\n\",1,9,odd,C1", "a quoted cell runs on to line 3"),
+  )
+  expect refusals(row.replace("?", cell)) == ["line 2 is refused: {why}"]
+}
+
 test "a unit is reported after a street's other faults, and before any other cell's" {
   (row, why) = each(
     ("Main St Apt 3,1,9,odd", "expected 5 cells, but found 4"),
