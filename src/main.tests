@@ -871,3 +871,28 @@ test "nor is it a route, though it may be a note" with scenarios {
     }
   })
 }
+
+test "a route that's found by adding a word names its street, as its row has it" with scenarios {
+  expect_answers(
+    [
+      "Oak Loop,1,9,odd,C1",
+      "Oak St,1,9,odd,C2",
+      "OAK STREET,2,8,even,C3",
+      "Broadway,1,999,both,C4",
+      "Broadway Ave,1,999,mixed,C5",
+      "W St,1,9,odd,C6",
+      "Elm St Ct,1,9,odd,C7",
+    ],
+    [
+      ("5 Oak", "route C2 (taken as Oak St)"),
+      ("4 oak, Apt 3", "route C3 (taken as OAK STREET)"),
+      ("11 Oak", "no route"),
+      ("5 Oak Street", "route C2"),
+      ("5 Oak Loop", "route C1"),
+      ("600 Broadway", "route C5 (taken as Broadway Ave)"),
+      ("5 W FL 50", "route C6 (taken as W St)"),
+      ("5 Elm St", "route C7 (taken as Elm St Ct)"),
+    ],
+    ["line 5 is refused: \"both\" isn't odd, even or mixed"],
+  )
+}
