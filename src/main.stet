@@ -37,6 +37,17 @@ fn read_address(written: [u8]) -> Address? {
 fn is_line_break(char: Char) -> Bool { char is '\n'..='\r' | '\u{85}' | '\u{2028}' | '\u{2029}' }
 
 fn verdict_on(index: Index, address: Address) -> Text {
+  // A route comes from a range that holds the house, and never hides that it's on another street.
+  claim result.starts_with("no route") or any range in index.ranges {
+    if range.street.key == address.street.key {
+      range.holds(address.street.key, address.number) and result == "route {range.route}"
+    } else {
+      range.holds(range.street.key, address.number)
+        and not index.has_street(address.street)
+        and result == "route {range.route} (taken as {range.street.name})"
+    }
+  }
+
   match index.look_up(address) {
     :route(route) => "route {route}"
     :gap => "no route"
