@@ -38,6 +38,8 @@ Each has the answer that the program gives today.
     any units, gives it that route, and no common word gives it another.
 18. No word is added to a row's street, so rule 17 has no say in which rows load or are refused.
 19. Every street and route that's loaded from a file has a letter or a digit.
+20. A route is marked "taken as" exactly when a word was added, and the named street holds that house
+    on that route.
 
 ## Other rules
 - A range's ends needn't have its parity, so 100 to 199 can be given as odd and again as even.
@@ -99,4 +101,4 @@ Each has the answer that the program gives today.
 - A line of standard input ends at LF or CR LF. If a line or an argument has text on both sides of a
   line break, such as a lone CR, it may be several addresses, so it's "not an address".
 - In an answer, a tab in the address prints as a space. Any other control character, line break or
-  direction mark prints as U+FFFD.
+  direction mark prints as U+FFFD, and so does a tab in a route or in the street after "taken as".

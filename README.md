@@ -16,7 +16,7 @@ Build it with `stet build`, which writes tmp/main.
     $ tmp/main examples/town.csv '12 Main St' '12a main street, apt 3' '7 Elm' '100 Main St' '7 Mian St'
     12 Main St: route C002
     12a main street, apt 3: route C003
-    7 Elm: route C001
+    7 Elm: route C001 (taken as Elm St)
     100 Main St: no route
     7 Mian St: no route (unknown street)
 
@@ -101,6 +101,9 @@ For these rules, words are counted after initials are joined.
 If no accepted range is on an address's street as it's written, the address gets the route that it
 would get with a common word added at the end of its street, before any units. So "102 Main" finds
 Main St, and "7 North Elm, Apt 3" finds N Elm Ave.
+- The answer names the street, as it's written in the row that holds the house: "5 Oak: route C2
+  (taken as Oak St)". If several streets hold the house on that route, it names the one whose added
+  word is first in the list of common words above.
 - If an added word gives a known street, but no such street holds the number, the answer is plain "no
   route". If no common word gives a known street, the street is unknown.
 - The longer name is matched by the rules above, so "3 East" finds East St, and "3 E" finds E St.
@@ -131,8 +134,9 @@ as they were written. An `Address` keeps what was written after its street in `u
 ignore.
 
 `look_up` answers as the command does, and adds a missing common word. Its `Answer` is
-`:route(route)`, `:gap`, `:unknown_street`, or `:ambiguous` if two words would give different routes.
-`route_for` and `has_street` take a street only as it's written, and add no word.
+`:route(route, taken_as)`, `:gap`, `:unknown_street`, or `:ambiguous` if two words would give
+different routes. `taken_as` is the street's name if a word was added, and otherwise none. `route_for`
+and `has_street` take a street only as it's written, and add no word.
 
 ## What's proved, and what's tested
 The proofs are about calls that return, and rely on the claims of Stet's own libraries. List

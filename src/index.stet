@@ -35,9 +35,10 @@ Conflict is Shown {
   fn text(self) -> Text { "{@address} is already in {@existing}" }
 }
 
-// What `look_up` finds for an address.
+// What `look_up` finds for an address. If a word had to be added to find a route, `taken_as` is the
+// street's name as it's written in the range that holds the house.
 pub type Answer =
-  | route(Str)
+  | route(Str, taken_as: Str?)
   | gap             // The street is known, but none of its ranges holds the number.
   | unknown_street  // No range is on the street, even with a common word added.
   | ambiguous       // Two common words would give the address different routes.
@@ -64,7 +65,7 @@ spec fn is_right(
   number: HouseNumber,
 ) -> Bool {
   match answer {
-    :route(route) => any range in ranges { may_hold(range, street_keys, number) }
+    :route(route, _) => any range in ranges { may_hold(range, street_keys, number) }
       and every range in ranges {
         if may_hold(range, street_keys, number) { range.route == route }
       }
@@ -83,6 +84,19 @@ spec fn may_hold(range: Range, street_keys: [Text], number: HouseNumber) -> Bool
   street_keys.has(range.street.key) and range.holds(range.street.key, number)
 }
 
+// Whether a range with this name holds the house, on the first of these streets where any does.
+spec fn is_first_to_hold(
+  name: Str,
+  ranges: [Range],
+  street_keys: [Text],
+  number: HouseNumber,
+) -> Bool {
+  any at, key in street_keys {
+    any range in ranges { range.holds(key, number) and range.street.name == name }
+      and not any range in ranges { may_hold(range, street_keys[..at], number) }
+  }
+}
+
 pub fn Index.new() -> Index {
   claim result.ranges.is_empty()
 
@@ -90,7 +104,8 @@ pub fn Index.new() -> Index {
 }
 
 // Finds the route for an address on a piece of mail. If no range is on its street as it's written,
-// each common word is tried at the street's end, so "102 Main" finds Main St.
+// each common word is tried at the street's end, so "102 Main" finds Main St. If several streets
+// hold the house on one route, it's taken as the one whose word is first in `common_forms`.
 pub fn Index.look_up(self, address: Address) -> Answer {
   from self
 
@@ -101,8 +116,12 @@ pub fn Index.look_up(self, address: Address) -> Answer {
   }
 
   claim is_right(result, @ranges, street_keys, address.number)
+  claim if result is :route(_, taken_as) { (taken_as is none) == @has_street(address.street) }
+  claim if result is :route(_, some(name)) {
+    is_first_to_hold(name, @ranges, street_keys, address.number)
+  }
 
-  if @route_for(address) is some(route) { return :route(route) }
+  if @route_for(address) is some(route) { return :route(route, none) }
   if @has_street(address.street) { return :gap }
   @look_up_among(longer_keys(address.street), address.number)
 }
@@ -110,20 +129,29 @@ pub fn Index.look_up(self, address: Address) -> Answer {
 fn Index.look_up_among(self, street_keys: [Text], number: HouseNumber) -> Answer {
   from self
   claim is_right(result, @ranges, street_keys, number)
+  claim if result is :route(_, taken_as) {
+    taken_as is some(name) and is_first_to_hold(name, @ranges, street_keys, number)
+  }
 
   var answer = Answer.unknown_street
   for at, key in street_keys {
     invariant answer is not :ambiguous and is_right(answer, @ranges, street_keys[..at], number)
+    invariant if answer is :route(_, taken_as) {
+      taken_as is some(name) and is_first_to_hold(name, @ranges, street_keys, number)
+    }
 
     if not @has_street_key(key) { continue }
     if answer is :unknown_street { answer = :gap }
 
     held = @lowest_held(key, number, number) else continue
-    route = @ranges[held.position].route
+    range = @ranges[held.position]
 
-    // No address may belong to two routes, and a guess could send mail to the wrong carrier.
-    if answer is :route(earlier) and earlier != route { return :ambiguous }
-    answer = :route(route)
+    if answer is :route(earlier, _) {
+      // No address may belong to two routes, and a guess could send mail to the wrong carrier.
+      if earlier != range.route { return :ambiguous }
+    } else {
+      answer = :route(range.route, range.street.name)
+    }
   }
 
   answer

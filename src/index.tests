@@ -78,16 +78,18 @@ test "an address gets no route if two added words give it different ones, in any
     span("1", "9", :odd, "c1", on: "Lake {words[2]}"),
   ])
   expect index.look_up(at(each("9 Lake", "9 Lake Apt 3"))) == :ambiguous
-  expect index.look_up(at(each("8 Lake", "9A Lake", "50 Lake"))) == :route("C1")
+  expect index.look_up(at(each("8 Lake", "9A Lake")))
+    == :route("C1", if words[0] == "Rd" { "Lake Rd" } else { "Lake Aly" })
+  expect index.look_up(at("50 Lake")) == :route("C1", "Lake {words[0]}")
   expect index.look_up(at("100 Lake")) == :gap
 }
 
 test "a row without a common word is a street of its own, and is then taken as written" {
   var index = index_of([span("1", "99", :mixed, "C1")])
-  expect index.look_up(at(each("7 Main", "50 Main"))) == :route("C1")
+  expect index.look_up(at(each("7 Main", "50 Main"))) == :route("C1", "Main St")
 
   index.add(span("1", "9", :mixed, "C2", on: "Main"))
-  expect index.look_up(at("7 Main")) == :route("C2")
+  expect index.look_up(at("7 Main")) == :route("C2", none)
   expect index.look_up(at("50 Main")) == :gap
-  expect index.look_up(at("7 Main St")) == :route("C1")
+  expect index.look_up(at("7 Main St")) == :route("C1", none)
 }

@@ -49,7 +49,8 @@ fn verdict_on(index: Index, address: Address) -> Text {
   }
 
   match index.look_up(address) {
-    :route(route) => "route {route}"
+    :route(route, none) => "route {route}"
+    :route(route, some(street)) => "route {route} (taken as {street})"
     :gap => "no route"
     // Either way no range is on the street as it's written, so a sorter has to look at its name.
     :unknown_street | :ambiguous => "no route (unknown street)"

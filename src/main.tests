@@ -496,7 +496,7 @@ test "a street with no accepted range is unknown, and a gap on another isn't" wi
       ("3 Oak St", unknown),
       ("11 Pine St", "no route"),
       ("2 Pine St", "no route"),
-      ("3 Pine", "route C3"),
+      ("3 Pine", "route C3 (taken as Pine St)"),
       ("3 Zinc St", unknown),
     ],
     ["line 3 is refused: the first number is after the last"],
@@ -660,9 +660,9 @@ test "a street is found without its common word" with scenarios {
   expect_answers(
     ["Main St,101,199,odd,C1", "Main Street,100,112,even,C2", "Main St,112A,198,even,C3"],
     [
-      ("101 Main", "route C1"),
-      ("112 MAIN.", "route C2"),
-      ("112a main", "route C3"),
+      ("101 Main", "route C1 (taken as Main St)"),
+      ("112 MAIN.", "route C2 (taken as Main Street)"),
+      ("112a main", "route C3 (taken as Main St)"),
       ("200 Main", "no route"),
       ("102 Mian", unknown),
       ("102 Main St", "route C2"),
@@ -680,12 +680,12 @@ test "the word is added before any units, and the longer name is matched as any 
       "Court St,1,9,mixed,C4",
     ],
     [
-      ("7 North Elm, Apt 3", "route C1"),
-      ("7 N. Elm#3", "route C1"),
+      ("7 North Elm, Apt 3", "route C1 (taken as N Elm Ave)"),
+      ("7 N. Elm#3", "route C1 (taken as N Elm Ave)"),
       ("100 N Elm Apt 3", "no route"),
-      ("5 St Charles Bldg 2, Ste 200", "route C2"),
-      ("8 ML King", "route C3"),
-      ("2 Court", "route C4"),
+      ("5 St Charles Bldg 2, Ste 200", "route C2 (taken as Saint Charles Avenue)"),
+      ("8 ML King", "route C3 (taken as M.L. King Dr)"),
+      ("2 Court", "route C4 (taken as Court St)"),
     ],
   )
 }
@@ -699,11 +699,11 @@ test "a direction that's left alone finds the street that it names" with scenari
       "North Park Rd,1,99,mixed,C4",
     ],
     [
-      ("3 East", "route C1"),
-      ("3 E", "route C2"),
-      ("3 West", "route C3"),
+      ("3 East", "route C1 (taken as East St)"),
+      ("3 E", "route C2 (taken as E St)"),
+      ("3 West", "route C3 (taken as West Ave)"),
       ("3 W", unknown),
-      ("3 N Park", "route C4"),
+      ("3 N Park", "route C4 (taken as North Park Rd)"),
     ],
   )
 }
@@ -724,7 +724,7 @@ test "only one word is added, at the end, and none is dropped or swapped" with s
       ("5 Main", unknown),
       ("5 Elm Ave", unknown),
       ("5 Oak", unknown),
-      ("5 Oak St", "route C4"),
+      ("5 Oak St", "route C4 (taken as Oak Street Rd)"),
       ("5 Cedar", unknown),
       ("5 Ash St", unknown),
     ],
@@ -752,9 +752,9 @@ test "a refused row isn't found by adding a word" with scenarios {
       "Elm Road,51,151,odd,C4",
     ],
     [
-      ("5 Oak", "route C1"),
+      ("5 Oak", "route C1 (taken as Oak St)"),
       ("5 Pine", unknown),
-      ("51 Elm", "route C3"),
+      ("51 Elm", "route C3 (taken as Elm Rd)"),
       ("101 Elm", "no route"),
       ("Oak", "not an address such as 12A Main St"),
     ],
@@ -769,7 +769,11 @@ test "of two streets that a word could make, the one that holds the number is fo
     with scenarios {
   expect_answers(
     ["Lake St,1,99,mixed,C1", "Lake Ave,200,299,mixed,C2"],
-    [("50 Lake", "route C1"), ("250 Lake", "route C2"), ("150 Lake", "no route")],
+    [
+      ("50 Lake", "route C1 (taken as Lake St)"),
+      ("250 Lake", "route C2 (taken as Lake Ave)"),
+      ("150 Lake", "no route"),
+    ],
   )
 }
 
@@ -780,8 +784,8 @@ test "no route is guessed when two added words give different ones" with scenari
       ("50 Lake", unknown),
       ("50 Lake, Apt 3", unknown),
       ("50 Lake Ave", "route C2"),
-      ("51 Lake", "route C1"),
-      ("5 Lake", "route C1"),
+      ("51 Lake", "route C1 (taken as Lake St)"),
+      ("5 Lake", "route C1 (taken as Lake Rd)"),
     ],
   )
 }
@@ -789,7 +793,7 @@ test "no route is guessed when two added words give different ones" with scenari
 test "a marker word before a # is the unit's, so the word is added before it" with scenarios {
   expect_answers(
     ["Wood Lot,1,9,odd,C1", "Wood St,1,9,odd,C2"],
-    [("1 Wood Lot #3", "route C2"), ("1 Wood Lot Unit 3", "route C1")],
+    [("1 Wood Lot #3", "route C2 (taken as Wood St)"), ("1 Wood Lot Unit 3", "route C1")],
   )
 }
 
@@ -894,5 +898,15 @@ test "a route that's found by adding a word names its street, as its row has it"
       ("5 Elm St", "route C7 (taken as Elm St Ct)"),
     ],
     ["line 5 is refused: \"both\" isn't odd, even or mixed"],
+  )
+}
+
+test "a street's name can't forge an answer either" with scenarios {
+  expect_answers(
+    ["\" Elm\rSt \",1,9,odd,C1", "Oak\tSt,1,9,odd,C2"],
+    [
+      ("1 Elm", "route C1 (taken as Elm\u{fffd}St)"),
+      ("1 Oak", "route C2 (taken as Oak\u{fffd}St)"),
+    ],
   )
 }

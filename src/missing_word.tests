@@ -2,15 +2,18 @@
 // common word into the address, and asks again.
 import ./address { Address }
 import ./index { Answer, Index }
-import ./range { Parity }
+import ./range { Parity, Range }
 import ./samples { at, span }
 
+// These are in README.md's order.
 const spellings = """
   Alley Aly Avenue Av Ave Boulevard Blvd Circle Cir Court Ct Drive Dr Fort Ft Highway Hwy Lane Ln
   Mount Mt Parkway Pkwy Place Pl Road Rd Square Sq Street Saint St Terrace Ter Trail Trl Way
   """
 
 fn by_asking_again(index: Index, written: Str, units: Str) -> Answer {
+  from index
+
   address = at("{written}{units}")
   tries: List<Address> = if index.has_street(address.street) {
     [address]
@@ -22,7 +25,18 @@ fn by_asking_again(index: Index, written: Str, units: Str) -> Answer {
 
   routes = tries.filter_map(longer => index.route_for(longer))
   first = routes.first() else return :gap
-  if routes.all(route => route == first) { :route(first) } else { :ambiguous }
+  if routes.any(route => route != first) { return :ambiguous }
+  if index.has_street(address.street) { return :route(first, none) }
+
+  found = tries.first_where(longer => index.route_for(longer) is not none) else panic("no route")
+  row = index.ranges.first_where(range => holds_alone(range, found)) else panic("no row")
+  :route(first, row.street.name)
+}
+
+fn holds_alone(range: Range, address: Address) -> Bool {
+  var index = Index.new()
+  index.add(range) catch _ { panic("an empty index refused a range") }
+  index.route_for(address) is not none
 }
 
 // A town has one pair of names that are easy to confuse, so that its streets often compete.
@@ -90,7 +104,22 @@ test "any common word can be left off, in any of its spellings" {
   for word in spellings.words() {
     var index = Index.new()
     index.add(span("1", "9", :odd, "C1", on: "Rocky {word}"))
-    expect index.look_up(at("5 Rocky")) == :route("C1")
+    expect index.look_up(at("5 Rocky")) == :route("C1", "Rocky {word}")
     expect index.look_up(at("6 Rocky")) == :gap
+  }
+}
+
+test "of any two streets that hold a house on one route, the earlier word's is named" {
+  words = spellings.words().list()
+  for i, earlier in words {
+    for later in words[i + 1..] {
+      var index = Index.new()
+      index.add(span("1", "9", :odd, "C1", on: "Rocky {later}"))
+      index.add(span("5", "5", :odd, "C1", on: "Rocky {earlier}")) catch _ {
+        continue  // They're spellings of one word.
+      }
+
+      expect index.look_up(at("5 Rocky")) == :route("C1", "Rocky {earlier}")
+    }
   }
 }

@@ -28,7 +28,7 @@ pub fn a_known_street_is_taken_as_written(index: Index, address: Address) -> Boo
   claim result
 
   route = index.route_for(address) else return index.look_up(address) is :gap
-  index.look_up(address) is :route(found) and found == route
+  index.look_up(address) is :route(found, none) and found == route
 }
 
 // Mail that could be for either of two carriers is never handed to one of them.

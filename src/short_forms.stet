@@ -30,7 +30,8 @@ fn may_be_own_name(words: [Str], at: Size) -> Bool {
   }
 }
 
-// Each common word once, in its short form.
+// Each common word once, in its short form. The order is README.md's, and settles which street an
+// answer names if several hold the house on one route.
 pub const common_forms: List<Text> = [
   "aly", "ave", "blvd", "cir", "ct", "dr", "ft", "hwy", "ln", "mt", "pkwy", "pl", "rd", "sq", "st",
   "ter", "trl", "way",

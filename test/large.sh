@@ -28,7 +28,8 @@ awk 'BEGIN {
   print "street,first,last,parity,route" > "ranges.csv"
   for (s = 100000; s > 0; s--) {
     printf "N Elm %d Aly,1,99,odd,A%d\nN Elm %d Way,51,149,odd,W%d\n", s, s, s, s > "ranges.csv"
-    printf "1 North Elm %d: route A%d\n149 N Elm %d #3: route W%d\n", s, s, s, s
+    printf "1 North Elm %d: route A%d (taken as N Elm %d Aly)\n", s, s, s
+    printf "149 N Elm %d #3: route W%d (taken as N Elm %d Way)\n", s, s, s
     printf "2 N Elm %d: no route\n51 N Elm %d: no route (unknown street)\n", s, s
     print "1 N Elm: no route (unknown street)"
   }
@@ -67,4 +68,4 @@ sed 's/$/: route C1/' addresses | cmp - out
 
 sed 's/ Street//' addresses > shorter
 "$PROGRAM" one.csv < shorter > out
-sed 's/$/: route C1/' shorter | cmp - out
+sed 's/$/: route C1 (taken as N Main St)/' shorter | cmp - out

@@ -43,7 +43,7 @@ test "a user can look up an address that leaves off its common word" {
   rows = "street,first,last,parity,route\nLake St,1,99,odd,C1\nLake Ave,51,149,odd,C2\n"
   index = routes.load(rows).index
   (written, expected) = each(
-    ("7 Lake, Apt 3", Answer.route("C1")),
+    ("7 Lake, Apt 3", Answer.route("C1", taken_as: "Lake St")),
     ("8 Lake", Answer.gap),
     ("51 Lake", Answer.ambiguous),
     ("7 Lkae", Answer.unknown_street),
