@@ -910,3 +910,36 @@ test "a street's name can't forge an answer either" with scenarios {
     ],
   )
 }
+
+test "a spreadsheet's error is no route, and doesn't keep out the real one" with scenarios {
+  expect_answers(
+    [
+      "Main St,1,9,odd,#N/A",
+      "Main St,1,9,odd,C1",
+      "Main St,2,8,even,#12",
+      "Elm St,1,9,odd, \u{200b}#ref!",
+      "Oak St,1,9,odd,C#A",
+    ],
+    [
+      ("1 Main St", "route C1"),
+      ("2 Main St", "route #12"),
+      ("1 Elm St", unknown),
+      ("1 Oak St", "route C#A"),
+    ],
+    [
+      "line 2 is refused: the route looks like a spreadsheet error",
+      "line 5 is refused: the route looks like a spreadsheet error",
+    ],
+  )
+}
+
+test "nor is it a street" with scenarios {
+  expect_answers(
+    ["#REF!,x,9,odd,C1", "#N/A,1,9,odd,C2", "#9 Mine Rd,1,9,odd,C3"],
+    [("1 #N/A", unknown), ("1 #9 Mine Rd", "route C3")],
+    [
+      "line 2 is refused: the street looks like a spreadsheet error",
+      "line 3 is refused: the street looks like a spreadsheet error",
+    ],
+  )
+}
