@@ -3,23 +3,9 @@
 import unicode
 import ./address { Address, Street, longer_keys }
 import ./range_file { Refusal, load }
-import ./samples { span }
+import ./samples { characters, span }
 
 fn key(name: Str) -> Text { Street.parse(name)?.key else "" }
-
-// Code points that are unassigned or for private use have no case and no decomposition, so only
-// those that are reserved for invisible characters are tried.
-fn characters() -> List<Char> {
-  var all = List<Char>()
-  for code in 0..0x11_0000 {
-    char = Char.of(u32(code)) else continue
-    if unicode.category(char).label is not "Cn" | "Co" or unicode.is_default_ignorable(char) {
-      all.push(char)
-    }
-  }
-
-  all
-}
 
 // The character alone, inside a word, where it could be an initial, and under an accent.
 fn names_with(text: Str) -> List<Text> {

@@ -2,7 +2,7 @@
 // and ask what became of the row.
 import ./address { Street }
 import ./range_file { load }
-import ./samples { span }
+import ./samples { characters, span }
 
 type Column = street | route
 
@@ -32,9 +32,7 @@ fn expected_alone(column: Column, char: Char) -> Text {
 
 test "a character by itself is a street or a route exactly when it's a letter or a digit" {
   column = each(Column.all)
-  for code in 0..0x11_0000 {
-    char = Char.of(u32(code)) else continue
-    if code >= 0x1_0000 and unicode.category(char).label is "Cn" | "Co" { continue }
+  for char in characters() {
     expect (char, outcome(column, "{char}")) == (char, expected_alone(column, char))
   }
 }
@@ -79,8 +77,61 @@ test "any mix of marks is refused, and loads with a letter or a digit anywhere i
   expect outcome(column, pieces.map(piece => piece.text).join("")) == expected(column, pieces)
 }
 
+table Lead  | text: Str  | is_visible: Bool {
+  space     | " "        | false
+  tab       | "\t"       | false
+  no_break  | "\u{a0}"   | false
+  invisible | "\u{200b}" | false
+  filler    | "\u{3164}" | false
+  dash      | "-"        | true
+  period    | "."        | true
+  letter    | "C"        | true
+}
+
+table Gap | text: Str  | is_invisible: Bool {
+  soft    | "\u{ad}"   | true
+  filler  | "\u{3164}" | true
+  space   | " "        | false
+  digit   | "1"        | false
+}
+
+type Leads = List<Lead> where it.size <= 3
+type Gaps = List<Gap> where it.size <= 2
+
+// What a failed formula leaves in a cell, in English and in other languages.
+const errors = """
+  #N/A #REF! #VALUE! #DIV/0! #NAME? #NUM! #NULL! #SPILL! #CALC! #GETTING_DATA #ERROR! #NV #BEZUG!
+  #NOM? #n/a
+  """
+
+test "a spreadsheet's error is refused however it's padded, and loads once it looks different" (
+  column: Column,
+  which: u8,
+  leads: Leads,
+  gaps: Gaps,
+) {
+  all = errors.words().list()
+  error = all[Int(which) % all.size]
+  text = "{leads.map(lead => lead.text).join("")}#{gaps.map(gap => gap.text).join("")}{error[1..]}"
+
+  // More words follow, so that the # begins no unit.
+  is_error = not leads.any(lead => lead.is_visible) and gaps.all(gap => gap.is_invisible)
+  expect outcome(column, "{text} Mine Rd")
+    == if is_error { "the {column.name} looks like a spreadsheet error" } else { "loads" }
+}
+
+test "of all that can follow a #, only A to Z in either case make it an error" {
+  column = each(Column.all)
+  var found = ""
+  for char in characters() {
+    if outcome(column, "#{char}1").ends_with("spreadsheet error") { found.push_char(char) }
+  }
+
+  expect found == "ABCDEFGHIJKLMNOPQRSTUVWXYZabcdefghijklmnopqrstuvwxyz"
+}
+
 test "only a file's rows are held to this, and a caller may use any name" {
-  name = each("\"", "--")
+  name = each("\"", "--", "#N/A")
   expect Street.parse(name)?.name == name
   expect span("1", "9", :odd, route: name).route == name
 }

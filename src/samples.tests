@@ -1,4 +1,5 @@
 // Short ways for tests to write the values that they need.
+import unicode
 import ./address { Address, Street }
 import ./house_number { HouseNumber }
 import ./range { Parity, Range }
@@ -16,4 +17,18 @@ pub fn span(
 ) -> Range {
   street = Street.parse(on) else panic("not a street")
   Range.new(street, number(first), number(last), parity, route)
+}
+
+// Code points that are unassigned or for private use have no case and no decomposition, so only
+// those that are reserved for invisible characters are tried.
+pub fn characters() -> List<Char> {
+  var all = List<Char>()
+  for code in 0..0x11_0000 {
+    char = Char.of(u32(code)) else continue
+    if unicode.category(char).label is not "Cn" | "Co" or unicode.is_default_ignorable(char) {
+      all.push(char)
+    }
+  }
+
+  all
 }
