@@ -37,7 +37,8 @@ Each has the answer that the program gives today.
 17. Any other address gets a route exactly when adding a common word at the end of its street, before
     any units, gives it that route, and no common word gives it another.
 18. No word is added to a row's street, so rule 17 has no say in which rows load or are refused.
-19. Every street and route that's loaded from a file has a letter or a digit.
+19. Every street and route that's loaded from a file has a letter or a digit, and doesn't begin with
+    # and then a letter from A to Z, once invisible characters and leading spaces are set aside.
 20. A route is marked "taken as" exactly when a word was added, and the named street holds that house
     on that route.
 
@@ -46,10 +47,11 @@ Each has the answer that the program gives today.
 - A range is refused if it's backward, holds no address (odd from 12 to 12), or has a blank route.
 - The control characters are U+0000 to U+001F and U+007F to U+009F. Of those, U+0009 to U+000D and
   U+0085 are white space. Any other is reported where a blank street or route would be.
-- For rule 19, letters and digits are Unicode's letters and decimal digits, so Ⅳ, ½ and ① are neither.
-  Nor is an invisible letter, or one that looks like an apostrophe or a ditto mark (U+02B9 to U+02BD
-  and U+02EE). The fault is reported where a blank street or route would be, unless the cell is blank
-  or has a control character. A street of just periods and commas is blank.
+- A letter or a digit in any script is one of Unicode's letters or decimal digits, so Ⅳ, ½ and ① are
+  neither. Nor is an invisible letter, or one that looks like an apostrophe or a ditto mark (U+02B9 to
+  U+02BD and U+02EE).
+- Both faults of rule 19 are reported where a blank street or route would be. A cell that's blank or
+  has a control character is refused for that instead. A street of just periods and commas is blank.
 - A route, a cell or a line is blank if it has nothing but spaces and invisible characters.
 - An overlap is refused even if both ranges have the same route.
 - 0 is a house number, and is even. Leading zeros and a suffix's case don't count. A number has to

@@ -67,8 +67,11 @@ If its answers can't be written, it exits with 101, or with 141 if their reader 
   first row runs on to line 3". Blank rows above it are skipped. This rule has the same limit: **it
   also refuses a column's name that a spreadsheet has wrapped.**
 - A row is refused if its street or its route has no letter and no digit, in any script. That catches
-  "--", and a ditto mark that's curly or that a spreadsheet has quoted. This is for files only, so
-  `Street.parse` and `Range.new` accept such names.
+  "--", and a ditto mark that's curly or that a spreadsheet has quoted.
+- A row is refused as a spreadsheet's error, such as #N/A, if its street or its route begins with # and
+  then a letter, A to Z in either case. Invisible characters and leading spaces are ignored. This rule
+  has a limit: route "#12" loads, but **"#C1" has to be written without its #.**
+- Those last two rules are for files only, so `Street.parse` and `Range.new` accept such names.
 
 ### Common words, directions and units
 For these rules, words are counted after initials are joined.

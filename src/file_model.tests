@@ -56,6 +56,7 @@ table Flaw     | column: Size | cell: Str      | why: Str {
   no_route     | 4            | " "            | "the route is blank"
   nul_route    | 4            | "\u{0}"        | "the route has a control character"
   dash_route   | 4            | "--"           | "the route has no letter or digit"
+  error_route  | 4            | "#N/A"         | "the route looks like a spreadsheet error"
   extra        | 5            | "see,above"    | "expected 6 cells, but found 7"
 }
 

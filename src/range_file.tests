@@ -53,13 +53,15 @@ test "a control character is reported where a blank street or route would be" {
     ("Main St,1,9,both,\u{1}", "\"both\" isn't odd, even or mixed"),
     ("Main St,9,1,odd,\u{1}", "the first number is after the last"),
     ("Main St,2,2,odd,\u{1}", "the route has a control character"),
+    ("#N/A\u{1},1,9,odd,C1", "the street has a control character"),
+    ("Main St,1,9,odd,#N/A\u{1}", "the route has a control character"),
     ("\"\u{1}\n\",1,9,odd,C1", "a quoted cell runs on to line 3"),
   )
   expect refusals(row) == ["line 2 is refused: {why}"]
 }
 
 test "so is a placeholder" {
-  (cell, what) = each(("--", "has no letter or digit"), ("\u{201d}", "has no letter or digit"))
+  (cell, what) = each(("--", "has no letter or digit"), ("#N/A", "looks like a spreadsheet error"))
   (row, why) = each(
     ("?,1,9,odd", "expected 5 cells, but found 4"),
     ("?,x,9,odd,", "the street {what}"),
@@ -77,6 +79,7 @@ test "a unit is reported after a street's other faults, and before any other cel
     ("Main St Apt 3,1,9,odd", "expected 5 cells, but found 4"),
     ("\"Main St\nApt 3\",1,9,odd,C1", "a quoted cell runs on to line 3"),
     ("Main\u{1} St Apt 3,1,9,odd,C1", "the street has a control character"),
+    ("#REF! Apt 3,1,9,odd,C1", "the street looks like a spreadsheet error"),
     ("Main St Apt 3,x,y,both,", "the street ends in a unit"),
   )
   expect refusals(row) == ["line 2 is refused: {why}"]

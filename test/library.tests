@@ -27,6 +27,8 @@ test "a user can load a file, and tell why a row or a file was refused" {
   loaded: routes.Loaded = routes.load("street,first,last,parity,route\nMain St,1,9,both,C1\n")
   expect loaded.index.ranges.is_empty()
   expect loaded.refused == [routes.Refusal { line: 2, reason: routes.Reason.bad_parity("both") }]
+  expect routes.load("street,first,last,parity,route\nMain St,1,9,odd,#N/A\n").refused[0].reason
+    == :placeholder_route(routes.Placeholder.spreadsheet_error)
   expect routes.load("") fails BadFile.missing_column("street")
 }
 
