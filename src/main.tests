@@ -943,3 +943,26 @@ test "nor is it a street" with scenarios {
     ],
   )
 }
+
+const several = "no route (more than one street fits)"
+
+test "a house that two streets hold on different routes isn't called unknown" with scenarios {
+  expect_answers(
+    [
+      "Lake St,1,99,mixed,C1",
+      "Lake Ave,40,59,mixed,C2",
+      "Lake Dr,60,69,mixed,C1",
+      "Lake Way,60,79,mixed,C1",
+    ],
+    [
+      ("50 Lake", several),
+      ("50 Lake, Apt 2", several),
+      ("50 Lake Ave", "route C2"),
+      ("10 Lake", "route C1 (taken as Lake St)"),
+      ("65 Lake", "route C1 (taken as Lake Dr)"),
+      ("75 Lake", "route C1 (taken as Lake St)"),
+      ("100 Lake", "no route"),
+      ("50 Lkae", unknown),
+    ],
+  )
+}
