@@ -6,7 +6,7 @@ import io
 import printf
 import system
 import unicode
-import ./address { Address }
+import ./address { Address, longer_keys }
 import ./blank { looks_blank }
 import ./index { Index }
 import ./range_file
@@ -46,6 +46,12 @@ fn verdict_on(index: Index, address: Address) -> Text {
         and not index.has_street(address.street)
         and result == "route {range.route} (taken as {range.street.name})"
     }
+  }
+
+  // A street is unknown exactly when no range is on it, as written or with a common word added.
+  spec street_keys = longer_keys(address.street)
+  claim (result == "no route (unknown street)") == not any range in index.ranges {
+    range.street.key == address.street.key or street_keys.has(range.street.key)
   }
 
   match index.look_up(address) {
