@@ -1,12 +1,7 @@
 # Notes
 
 ## Open questions
-Each has the answer that the program gives today.
-
-- **What should "50 Lake" say if Lake St and Lake Ave both hold 50, on different routes?** The ticket
-  would give it both routes, which rule 1 forbids, and picking one could send mail to the wrong
-  carrier. So it gets neither, and keeps the answer that it had, "no route (unknown street)". The
-  library tells this case apart, as `:ambiguous`, so the command could have its own words for it.
+None.
 
 ## Rules that must always hold
 1. No address ever belongs to two routes.
@@ -31,8 +26,8 @@ Each has the answer that the program gives today.
 13. Names that have the same words, once initials are joined, are one street or are all refused.
 14. Apart from units, only the listed spellings of common words and directions make other words one
     street, and "East St" is never "E St".
-15. A street is called unknown exactly when no accepted range is on it, and either none is on it with
-    a common word added, or adding one gives the address several routes.
+15. A street is called unknown exactly when no accepted range is on it, as written or with a common
+    word added.
 16. An address whose street is known as it's written is taken as written, even in a gap.
 17. Any other address gets a route exactly when adding a common word at the end of its street, before
     any units, gives it that route, and no common word gives it another.

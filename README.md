@@ -20,8 +20,8 @@ Build it with `stet build`, which writes tmp/main.
     100 Main St: no route
     7 Mian St: no route (unknown street)
 
-A street is unknown if no accepted range is on it, and adding a word such as St or Ave doesn't settle
-which street is meant. Plain "no route" is a gap on a known street.
+A street is unknown if no accepted range is on it, as it's written or with a word such as St or Ave
+added. Plain "no route" is a gap on a known street.
 
 With no addresses on the command line, it reads one from each line of standard input. A refused row
 is reported on standard error, and the other rows still load:
@@ -115,7 +115,8 @@ Main St, and "7 North Elm, Apt 3" finds N Elm Ave.
 - A street that's known as it's written is taken as written, even in a gap. With both Broadway and
   Broadway Ave loaded, "600 Broadway" is on Broadway.
 - With both Lake St and Lake Ave loaded, "50 Lake" gets the route of whichever holds 50. **If both do,
-  on different routes, it gets neither,** and says "no route (unknown street)". Ask again with the word.
+  on different routes, it gets neither,** and says "no route (more than one street fits)". Ask again
+  with the word.
 - This is for addresses only. A row for "Main" is a street of its own.
 
 NOTES.md has the finer points.

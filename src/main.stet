@@ -58,8 +58,8 @@ fn verdict_on(index: Index, address: Address) -> Text {
     :route(route, none) => "route {route}"
     :route(route, some(street)) => "route {route} (taken as {street})"
     :gap => "no route"
-    // Either way no range is on the street as it's written, so a sorter has to look at its name.
-    :unknown_street | :ambiguous => "no route (unknown street)"
+    :unknown_street => "no route (unknown street)"
+    :ambiguous => "no route (more than one street fits)"
   }
 }
 

@@ -485,6 +485,7 @@ fn expect_answers(rows: [Str], queries: [(Str, Str)], refusals: [Str] = []) {
 }
 
 const unknown = "no route (unknown street)"
+const several = "no route (more than one street fits)"
 
 test "a street with no accepted range is unknown, and a gap on another isn't" with scenarios {
   expect_answers(
@@ -781,8 +782,8 @@ test "no route is guessed when two added words give different ones" with scenari
   expect_answers(
     ["Lake St,1,99,mixed,C1", "Lake Ave,50,149,even,C2", "Lake Rd,1,9,mixed,C1"],
     [
-      ("50 Lake", unknown),
-      ("50 Lake, Apt 3", unknown),
+      ("50 Lake", several),
+      ("50 Lake, Apt 3", several),
       ("50 Lake Ave", "route C2"),
       ("51 Lake", "route C1 (taken as Lake St)"),
       ("5 Lake", "route C1 (taken as Lake Rd)"),
@@ -943,8 +944,6 @@ test "nor is it a street" with scenarios {
     ],
   )
 }
-
-const several = "no route (more than one street fits)"
 
 test "a house that two streets hold on different routes isn't called unknown" with scenarios {
   expect_answers(

@@ -30,7 +30,7 @@ awk 'BEGIN {
     printf "N Elm %d Aly,1,99,odd,A%d\nN Elm %d Way,51,149,odd,W%d\n", s, s, s, s > "ranges.csv"
     printf "1 North Elm %d: route A%d (taken as N Elm %d Aly)\n", s, s, s
     printf "149 N Elm %d #3: route W%d (taken as N Elm %d Way)\n", s, s, s
-    printf "2 N Elm %d: no route\n51 N Elm %d: no route (unknown street)\n", s, s
+    printf "2 N Elm %d: no route\n51 N Elm %d: no route (more than one street fits)\n", s, s
     print "1 N Elm: no route (unknown street)"
   }
 }' > expected
