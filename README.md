@@ -38,6 +38,7 @@ If its answers can't be written, it exits with 101, or with 141 if their reader 
 
 ## The rules
 - A house number is digits and at most one letter. 12A is even, and sorts after 12 and before 12B.
+  This rule has a limit: **"12N Main St" is house 12N on Main St,** even if N Main St is loaded.
 - A range includes both ends and nothing past them. So **one that ends at 12 leaves out 12A**, and one
   that ends at 12Z takes in every suffix.
 - Spaces, periods and commas part a street's name into words, and two names match if they have the
@@ -72,6 +73,10 @@ If its answers can't be written, it exits with 101, or with 141 if their reader 
   then a letter, A to Z in either case. Invisible characters and leading spaces are ignored. This rule
   has a limit: route "#12" loads, but **"#C1" has to be written without its #.**
 - Those last two rules are for files only, so `Street.parse` and `Range.new` accept such names.
+- A file needn't end in a line break, so **one that's cut short in its last route still loads,** and
+  can give "route C00" for C001.
+- **A file holds one town.** A column of towns or zip codes is ignored like any other, so two towns'
+  Main Streets are one street.
 
 ### Common words, directions and units
 For these rules, words are counted after initials are joined.
@@ -88,7 +93,8 @@ For these rules, words are counted after initials are joined.
   street's own name. That's when it's the only word, when the only other is a common word ("East St",
   "Avenue North"), or when it's followed by just a common word and a direction ("South St NW"). This
   rule has a limit: **"West Avenue N" isn't "W Avenue N",** and an overlap between them isn't caught.
-- **Other words don't match,** such as "Fifth" and "5th", or "Broad" and "Brd".
+- **Other words don't match,** such as "Fifth" and "5th", or "Broad" and "Brd". **"North West" isn't
+  "NW", nor is "Peña" "Pena",** and an overlap between such names isn't caught.
 - An address's units, as in "Bldg 2, Apt #3B", are set aside first. A unit is a marker and then a
   label, at the end. The marker is Apt, Apartment, Bldg, Building, Fl, Floor, Lot, Rm, Room, Ste,
   Suite or Unit, or #, or one of those words and then #, with or without spaces around the #. The
@@ -98,7 +104,8 @@ For these rules, words are counted after initials are joined.
   **"County Rd #12" has to be written without the #,** in files and addresses. As a row it's refused,
   and as an address it's unit 12 on County Rd.
 - The rule for markers has a limit as well: **"1 Wood Lot #3" is unit "Lot #3" on "Wood",** even if a
-  street named "Wood Lot" is loaded. "1 Wood Lot Unit 3" finds that street.
+  street named "Wood Lot" is loaded. "1 Wood Lot Unit 3" finds that street. Likewise **"5 W FL 50" is
+  floor 50 on "W",** so it may be taken as W St.
 
 ### Addresses that leave off St or Ave
 If no accepted range is on an address's street as it's written, the address gets the route that it
@@ -165,6 +172,9 @@ rules above match them. So "Fifth Ave" and "5th Ave" are two streets, and both c
 - Otherwise `look_up` tries every street that an added common word can make. If the ranges that hold
   the number there all have one route, it gives that route, and if they disagree, it's ambiguous. If
   none holds the number, it's a gap, or an unknown street if those streets have no range at all.
+- `look_up` gives a street's name with a route exactly when the address's own street has no range.
+  It's the name in a range that holds the house on that route, on the first street tried where any
+  does. That they're tried in the order of the list above is only tested.
 - The index refuses a range exactly when it shares an address with one that's there. An odd range
   never clashes with an even one.
 - A conflict names the lowest shared address, and the existing range that holds it.
@@ -226,13 +236,19 @@ It's proved that:
   rows, and the system has accepted all of its answers. If it was given addresses on its command
   line, it has printed as many lines as there are addresses.
 - No address or route can put a line feed or a carriage return into an answer.
+- When the command words an answer as a route, a range holds that house number on that route. The
+  route stands alone only if the range is on the street as it's written. Otherwise that street has no
+  range, and the words go on with "taken as" and the range's own street.
+- It words an answer as an unknown street exactly when no range is on the street, as it's written or
+  with a common word added.
 
-Those proofs count rows and lines, and say little about what's in them. So **it's only tested that the
-command prints the route that `look_up` gives.** These are only tested too: which range a row becomes,
-which rows and files are refused and why, line numbers, reading standard input, the words and the
-order of the output, and the exit codes.
+Those proofs stop at the words, so **it's only tested that the command prints them beside their
+address, and that it gives a route whenever `look_up` does.** These are only tested too: which range a
+row becomes, which rows and files are refused and why (spreadsheets' errors among them), line numbers,
+reading standard input, the other words and the order of the output, and the exit codes.
 
 Drawn files are compared with a model of their routes, refusals and line numbers, and drawn addresses
 with the command's exact output. Ditto marks are drawn into any cell, the header's too, and invisible
-characters into any but a route. The built command is run on a hundred thousand refusals, and on a
-million ranges, which takes a few seconds and about 280 MB.
+characters into any but a route. Every assigned character, other than for private use, is tried as a
+street and as a route, by itself and after a #. The built command is run on a hundred thousand
+refusals, and on a million ranges, which takes a few seconds and about 280 MB.

@@ -1,4 +1,6 @@
 # Reviews
+The owner has since settled cases 1 to 3, 5, 6, 8, 9 and 11 to 14, with a change or as a limit.
+README.md has today's rules.
 
 ## 2027-01-06, at b8f676f
 No bug found.

@@ -965,3 +965,37 @@ test "a house that two streets hold on different routes isn't called unknown" wi
     ],
   )
 }
+
+test "a direction that's typed against a number is a suffix, and no name is guessed at"
+    with scenarios {
+  expect_answers(
+    [
+      "Main St,1,99,mixed,C1",
+      "N Main St,1,99,mixed,C2",
+      "NW 5th Ave,1,9,odd,C3",
+      "Peña Blvd,1,9,odd,C4",
+    ],
+    [("12N Main St", "route C1"), ("1 North West 5th Ave", unknown), ("1 Pena Blvd", unknown)],
+  )
+}
+
+test "a file that's cut short in its last route still loads" with scenarios {
+  with_tool(() => {
+    write_file("r.csv", "street,first,last,parity,route\nElm St,1,9,odd,C00")
+    expect run_command("r.csv '7 Elm St'") == CommandResult { stdout: "7 Elm St: route C00\n" }
+  })
+}
+
+test "a file holds one town, whatever its other columns say" with scenarios {
+  with_tool(() => {
+    write_file(
+      "r.csv",
+      "zip,street,first,last,parity,route\n1,Elm St,1,9,odd,C1\n2,Elm St,1,9,odd,C2\n",
+    )
+    expect run_command("r.csv '1 Elm St'") == CommandResult {
+      exit_code: 1,
+      stdout: "1 Elm St: route C1\n",
+      stderr: "routes: r.csv: line 3 is refused: 1 Elm St is already in 1-9 odd on Elm St (route C1), from line 2\n",
+    }
+  })
+}
