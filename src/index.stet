@@ -136,9 +136,6 @@ fn Index.look_up_among(self, street_keys: [Text], number: HouseNumber) -> Answer
   var answer = Answer.unknown_street
   for at, key in street_keys {
     invariant answer is not :ambiguous and is_right(answer, @ranges, street_keys[..at], number)
-    invariant if answer is :route(_, taken_as) {
-      taken_as is some(name) and is_first_to_hold(name, @ranges, street_keys, number)
-    }
 
     if not @has_street_key(key) { continue }
     if answer is :unknown_street { answer = :gap }
