@@ -1,17 +1,9 @@
 // These tests run the real main on a simulated machine.
 import unicode
 import server/scenarios { CommandResult, run_command, start_command, write_file }
-
-const town = """
-  street,first,last,parity,route
-  Main St,1,99,odd,C1
-  Main St,2,12,even,C2
-  Main St,12A,98,even,C3
-
-  """
-
-fn with_tool(scene: fn()) {
-  scenarios.run(main, autostart: false, files: [("town.csv", town)], scene)
+import ./command {
+  expect_answers, expect_answers_from, expect_unusable, not_an_address, several, town, unknown,
+  with_tool,
 }
 
 test "each address on the command line gets its route, or none" with scenarios {
@@ -43,25 +35,25 @@ test "a bad address gets its own line, and the rest are still answered" with sce
 }
 
 test "a conflict is named, and the earlier range keeps its addresses" with scenarios {
-  with_tool(() => {
-    write_file("clash.csv", town + "Main St,98,120,mixed,C4\n")
-    expect run_command("clash.csv '98 Main St' '110 Main St'") == CommandResult {
-      exit_code: 1,
-      stdout: "98 Main St: route C3\n110 Main St: no route\n",
-      stderr: "routes: clash.csv: line 5 is refused: 98 Main St is already in 12A-98 even on Main St (route C3), from line 4\n",
-    }
-  })
+  expect_answers_from(
+    town + "Main St,98,120,mixed,C4\n",
+    [("98 Main St", "route C3"), ("110 Main St", "no route")],
+    ["line 5 is refused: 98 Main St is already in 12A-98 even on Main St (route C3), from line 4"],
+  )
 }
 
 test "a line break in a route can't forge an answer" with scenarios {
-  with_tool(() => {
-    write_file("odd.csv", town + "Elm St,1,9,odd,\"C4\r3 Elm St: no route\"\n")
-    expect run_command("odd.csv '1 Elm St'").stdout
-      == "1 Elm St: route C4\u{fffd}3 Elm St: no route\n"
+  expect_answers_from(town + "Elm St,1,9,odd,\"C4\r3 Elm St: no route\"\n", [
+    ("1 Elm St", "route C4\u{fffd}3 Elm St: no route"),
+  ])
+}
 
-    write_file("odd.csv", town + "Elm St,1,9,odd,\"C4\n3 Elm St: no route\"\n")
-    expect run_command("odd.csv '1 Elm St'").stdout == "1 Elm St: no route (unknown street)\n"
-  })
+test "a line feed in a route gets its row refused, so it can't forge an answer" with scenarios {
+  expect_answers_from(
+    town + "Elm St,1,9,odd,\"C4\n3 Elm St: no route\"\n",
+    [("1 Elm St", unknown)],
+    ["line 5 is refused: a quoted cell runs on to line 6"],
+  )
 }
 
 test "nothing is looked up if the file can't be used" with scenarios {
@@ -92,110 +84,111 @@ test "a reader that goes away ends the tool with 141" with scenarios {
   })
 }
 
-// Runs the command on a file that has these rows under the usual header.
-fn run_on(rows: [Str], addresses: Str = "", input: Str = "") -> CommandResult {
-  write_file("r.csv", "street,first,last,parity,route\n{rows.join("\n")}\n")
-  run_command("r.csv {addresses}", input: input)
-}
-
 test "a house has one route, however its street's initials are written" with scenarios {
-  with_tool(() => {
-    expect run_on(
-      ["NW 5th Ave,1,99,odd,C1", "N.W. 5th Ave,51,149,odd,C2"],
-      "'51 NW 5th Ave' '51 N.W. 5th Ave' '7 N.W. 5th Ave' '101 N.W. 5th Ave'",
-    )
-      == CommandResult {
-        exit_code: 1,
-        stdout: "51 NW 5th Ave: route C1\n51 N.W. 5th Ave: route C1\n7 N.W. 5th Ave: route C1\n101 N.W. 5th Ave: no route\n",
-        stderr: "routes: r.csv: line 3 is refused: 51 N.W. 5th Ave is already in 1-99 odd on NW 5th Ave (route C1), from line 2\n",
-      }
-  })
+  expect_answers(
+    ["NW 5th Ave,1,99,odd,C1", "N.W. 5th Ave,51,149,odd,C2"],
+    [
+      ("51 NW 5th Ave", "route C1"),
+      ("51 N.W. 5th Ave", "route C1"),
+      ("7 N.W. 5th Ave", "route C1"),
+      ("101 N.W. 5th Ave", "no route"),
+    ],
+    [
+      "line 3 is refused: 51 N.W. 5th Ave is already in 1-99 odd on NW 5th Ave (route C1), from line 2",
+    ],
+  )
 }
 
 test "initials match with periods, spaces or neither, but only in order" with scenarios {
-  with_tool(() => {
-    expect run_on(
-      ["M.L. King Dr,1,99,odd,C1", "ML King Dr,2,98,even,C2"],
-      input: "3 ML King Dr\n3 m l king dr\n4 M. L. King Dr.\n4A M.L King Dr\n4 L.M. King Dr\n",
-    )
-      == CommandResult {
-        stdout: "3 ML King Dr: route C1\n3 m l king dr: route C1\n4 M. L. King Dr.: route C2\n4A M.L King Dr: route C2\n4 L.M. King Dr: no route (unknown street)\n",
-      }
-  })
+  expect_answers(
+    ["M.L. King Dr,1,99,odd,C1", "ML King Dr,2,98,even,C2"],
+    [
+      ("3 ML King Dr", "route C1"),
+      ("3 m l king dr", "route C1"),
+      ("4 M. L. King Dr.", "route C2"),
+      ("4A M.L King Dr", "route C2"),
+      ("4 L.M. King Dr", unknown),
+    ],
+  )
 }
 
 test "initials may end a name, and be more than two" with scenarios {
-  with_tool(() => {
-    expect run_on(
-      ["K St NE,100,198,even,C1", "K St N.W.,100,198,even,C2", "JFK Blvd,1,9,mixed,C3"],
-      "'100 K St., N.E.' '100 K St NW' '100 K St N' '5 J.F.K. Blvd'",
-    )
-      == CommandResult {
-        stdout: "100 K St., N.E.: route C1\n100 K St NW: route C2\n100 K St N: no route (unknown street)\n5 J.F.K. Blvd: route C3\n",
-      }
-  })
+  expect_answers(
+    ["K St NE,100,198,even,C1", "K St N.W.,100,198,even,C2", "JFK Blvd,1,9,mixed,C3"],
+    [
+      ("100 K St., N.E.", "route C1"),
+      ("100 K St NW", "route C2"),
+      ("100 K St N", unknown),
+      ("5 J.F.K. Blvd", "route C3"),
+    ],
+  )
 }
 
 test "digits and longer words aren't joined" with scenarios {
-  with_tool(() => {
-    expect run_on(
-      [
-        "N Ash St,1,9,odd,C1",
-        "Nash St,1,9,odd,C2",
-        "10.5 Mile Rd,1,9,odd,C3",
-        "105 Mile Rd,1,9,odd,C4",
-        "St Paul St,1,9,odd,C5",
-      ],
-      "'1 N. Ash St' '1 Nash St' '1 10.5 Mile Rd' '1 105 Mile Rd' '1 1.0.5 Mile Rd' '1 St.Paul St'",
-    )
-      == CommandResult {
-        stdout: "1 N. Ash St: route C1\n1 Nash St: route C2\n1 10.5 Mile Rd: route C3\n1 105 Mile Rd: route C4\n1 1.0.5 Mile Rd: no route (unknown street)\n1 St.Paul St: route C5\n",
-      }
-  })
+  expect_answers(
+    [
+      "N Ash St,1,9,odd,C1",
+      "Nash St,1,9,odd,C2",
+      "10.5 Mile Rd,1,9,odd,C3",
+      "105 Mile Rd,1,9,odd,C4",
+      "St Paul St,1,9,odd,C5",
+    ],
+    [
+      ("1 N. Ash St", "route C1"),
+      ("1 Nash St", "route C2"),
+      ("1 10.5 Mile Rd", "route C3"),
+      ("1 105 Mile Rd", "route C4"),
+      ("1 1.0.5 Mile Rd", unknown),
+      ("1 St.Paul St", "route C5"),
+    ],
+  )
 }
 
 test "a house number's suffix isn't one of the street's initials" with scenarios {
-  with_tool(() => {
-    expect run_on(["B St,2,20,even,C1", "AB St,2,20,even,C2"], "'12A B St' '12 A B St' '12 B St'")
-      == CommandResult { stdout: "12A B St: route C1\n12 A B St: route C2\n12 B St: route C1\n" }
-  })
+  expect_answers(
+    ["B St,2,20,even,C1", "AB St,2,20,even,C2"],
+    [("12A B St", "route C1"), ("12 A B St", "route C2"), ("12 B St", "route C1")],
+  )
 }
 
 test "initials take in a letter beside them, and are shown as written" with scenarios {
-  with_tool(() => {
-    expect run_on(
-      ["NW A St,1,9,odd,C1", "U.S. Hwy 1 S.E.,2,12A,even,C2", "US Hwy 1 SE,12,20,mixed,C3"],
-      "'1 NW A St' '1 N.W. A St' '12A US Hwy 1 SE' '13 US Hwy 1 SE'",
-    )
-      == CommandResult {
-        exit_code: 1,
-        stdout: "1 NW A St: route C1\n1 N.W. A St: no route (unknown street)\n12A US Hwy 1 SE: route C2\n13 US Hwy 1 SE: no route\n",
-        stderr: "routes: r.csv: line 4 is refused: 12 US Hwy 1 SE is already in 2-12A even on U.S. Hwy 1 S.E. (route C2), from line 3\n",
-      }
-  })
+  expect_answers(
+    ["NW A St,1,9,odd,C1", "U.S. Hwy 1 S.E.,2,12A,even,C2", "US Hwy 1 SE,12,20,mixed,C3"],
+    [
+      ("1 NW A St", "route C1"),
+      ("1 N.W. A St", unknown),
+      ("12A US Hwy 1 SE", "route C2"),
+      ("13 US Hwy 1 SE", "no route"),
+    ],
+    [
+      "line 4 is refused: 12 US Hwy 1 SE is already in 2-12A even on U.S. Hwy 1 S.E. (route C2), from line 3",
+    ],
+  )
 }
 
 test "a house has one route, whichever apostrophe its street has" with scenarios {
+  expect_answers(
+    ["Ka'ahumanu Ave,1,9,odd,C1", "Kaʻahumanu Ave,9,19,odd,C2"],
+    [
+      ("9 Kaʻahumanu Ave", "route C1"),
+      ("9 Ka`ahumanu Ave", "route C1"),
+      ("9 Kaahumanu Ave", unknown),
+    ],
+    [
+      "line 3 is refused: 9 Kaʻahumanu Ave is already in 1-9 odd on Ka'ahumanu Ave (route C1), from line 2",
+    ],
+  )
+}
+
+test "a line that looks empty is skipped" with scenarios {
   with_tool(() => {
-    expect run_on(
-      ["Ka'ahumanu Ave,1,9,odd,C1", "Kaʻahumanu Ave,9,19,odd,C2"],
-      input: "9 Kaʻahumanu Ave\n9 Ka`ahumanu Ave\n9 Kaahumanu Ave\n",
-    )
-      == CommandResult {
-        exit_code: 1,
-        stdout: "9 Kaʻahumanu Ave: route C1\n9 Ka`ahumanu Ave: route C1\n9 Kaahumanu Ave: no route (unknown street)\n",
-        stderr: "routes: r.csv: line 3 is refused: 9 Kaʻahumanu Ave is already in 1-9 odd on Ka'ahumanu Ave (route C1), from line 2\n",
-      }
+    expect run_command("town.csv", input: "\u{a0}\n7 Main St\n")
+      == CommandResult { stdout: "7 Main St: route C1\n" }
   })
 }
 
-test "a row or a line that looks empty is skipped" with scenarios {
-  with_tool(() => {
-    expect run_on(["Main St,1,9,odd,C1"], input: "\u{a0}\n7 Main St\n")
-      == CommandResult { stdout: "7 Main St: route C1\n" }
-    expect run_on(["\u{200e},,,,", "Main St,1,9,odd,C1"], "'7 Main St'")
-      == CommandResult { stdout: "7 Main St: route C1\n" }
-  })
+test "a row that looks empty is skipped" with scenarios {
+  expect_answers(["\u{200e},,,,", "Main St,1,9,odd,C1"], [("7 Main St", "route C1")])
 }
 
 // Tries every space and invisible character, and the first scripts and punctuation for contrast.
@@ -220,7 +213,8 @@ test "a row or a line is skipped exactly when it's only spaces and invisible cha
 // Gives each text to the command as a row and as a line, and counts its refusals and its answers.
 fn count_replies(texts: [Text]) -> (Int, Int) {
   rows = texts.map(text => "\"{text.replace("\"", "\"\"")}\"").join("\n")
-  replies = run_on([rows], input: texts.join("\n"))
+  write_file("r.csv", "street,first,last,parity,route\n{rows}\n")
+  replies = run_command("r.csv", input: texts.join("\n"))
   (replies.stderr.lines().size, replies.stdout.lines().size)
 }
 
@@ -319,24 +313,16 @@ fn expect_verdicts(replies: CommandResult, groups: [List<Query>]) {
 fn verdict_of(reply: Str) -> Text { reply.cut_last(':').1 else panic("not an answer") }
 
 test "ditto marks get their rows refused, and the other rows load" with scenarios {
-  with_tool(() => {
-    expect run_on(
-      ["Main St,2,98,even,\"", "Elm St,1,9,odd,C4", "Elm St,2,8,even,\"", "Oak St,1,9,odd,C5"],
-      "'2 Main St' '1 Elm St' '1 Oak St'",
-    )
-      == CommandResult {
-        exit_code: 1,
-        stdout: "2 Main St: no route (unknown street)\n1 Elm St: no route (unknown street)\n1 Oak St: route C5\n",
-        stderr: "routes: r.csv: line 2 is refused: a quoted cell runs on to line 4\n",
-      }
-  })
+  expect_answers(
+    ["Main St,2,98,even,\"", "Elm St,1,9,odd,C4", "Elm St,2,8,even,\"", "Oak St,1,9,odd,C5"],
+    [("2 Main St", unknown), ("1 Elm St", unknown), ("1 Oak St", "route C5")],
+    ["line 2 is refused: a quoted cell runs on to line 4"],
+  )
 }
 
-test "so do ditto marks in a column of notes, but a wrapped header gets the file refused"
-    with scenarios {
+test "ditto marks in a column of notes get their rows refused" with scenarios {
   lines = [
-    "street,first,last,parity,route,\"carrier",
-    "notes\"",
+    "street,first,last,parity,route,\"carrier notes\"",
     "Main St,1,99,odd,C1,\"dog, at gate\"",
     "Elm St,1,9,odd,C2,\"",
     "Oak St,1,9,odd,C3,",
@@ -344,69 +330,63 @@ test "so do ditto marks in a column of notes, but a wrapped header gets the file
     "Elm St,1,9,odd,C5,",
   ]
 
-  with_tool(() => {
-    write_file("r.csv", "{lines.join("\r\n")}\r\n")
-    expect run_command("r.csv '1 Main St' '1 Elm St' '1 Oak St'") == CommandResult {
-      exit_code: 2,
-      stderr: "routes: r.csv: line 1: a quoted cell in the first row runs on to line 2\n",
-    }
+  expect_answers_from(
+    "{lines.join("\r\n")}\r\n",
+    [("1 Main St", "route C1"), ("1 Elm St", "route C5"), ("1 Oak St", unknown)],
+    ["line 3 is refused: a quoted cell runs on to line 5"],
+  )
+}
 
-    write_file("r.csv", "{lines[0]} {lines[1..].join("\r\n")}\r\n")
-    expect run_command("r.csv '1 Main St' '1 Elm St' '1 Oak St'") == CommandResult {
-      exit_code: 1,
-      stdout: "1 Main St: route C1\n1 Elm St: route C5\n1 Oak St: no route (unknown street)\n",
-      stderr: "routes: r.csv: line 3 is refused: a quoted cell runs on to line 5\n",
-    }
-  })
+test "a header that a spreadsheet has wrapped gets the file refused" with scenarios {
+  expect_unusable(
+    [
+      "street,first,last,parity,route,\"carrier",
+      "notes\"",
+      "Main St,1,99,odd,C1,\"dog, at gate\"",
+      "Elm St,1,9,odd,C2,\"",
+      "Oak St,1,9,odd,C3,",
+      "Ash St,1,9,odd,C4,\"",
+      "Elm St,1,9,odd,C5,",
+    ],
+    "line 1: a quoted cell in the first row runs on to line 2",
+  )
 }
 
 test "a row that runs on is refused for that first, unless it's blank" with scenarios {
-  with_tool(() => {
-    expect run_on(
-      [
-        "Main St,1,99,odd,C1",
-        "\"",
-        "\",,,,",
-        "\",2,98,even,C2",
-        "Elm St,1,9,odd,\"",
-        "Oak St,1,9,odd,C3",
-      ],
-      "'1 Main St' '2 Main St' '1 Oak St'",
-    )
-      == CommandResult {
-        exit_code: 1,
-        stdout: "1 Main St: route C1\n2 Main St: no route\n1 Oak St: route C3\n",
-        stderr: "routes: r.csv: line 5 is refused: a quoted cell runs on to line 6\n",
-      }
-  })
+  expect_answers(
+    [
+      "Main St,1,99,odd,C1",
+      "\"",
+      "\",,,,",
+      "\",2,98,even,C2",
+      "Elm St,1,9,odd,\"",
+      "Oak St,1,9,odd,C3",
+    ],
+    [("1 Main St", "route C1"), ("2 Main St", "no route"), ("1 Oak St", "route C3")],
+    ["line 5 is refused: a quoted cell runs on to line 6"],
+  )
 }
 
 test "a house has one route, whichever hyphen its street has" with scenarios {
-  queries = [
-    ("51 Wilkes\u{2013}Barre St", "route C1"),
-    ("3 WILKES\u{2014}BARRE ST", "route C1"),
-    ("4 Wilkes-Barre St", "route C3"),
-    ("6 Wilkes\u{2212}Barre St", "route C3"),
-    ("101 Wilkes\u{2013}Barre St", "no route"),
-    ("3 Wilkes Barre St", "no route (unknown street)"),
-    ("3 WilkesBarre St", "no route (unknown street)"),
-  ]
-
-  with_tool(() => {
-    expect run_on(
-      [
-        "Wilkes-Barre St,1,99,odd,C1",
-        "Wilkes\u{2013}Barre St,51,149,odd,C2",
-        "Wilkes\u{2011}Barre St,2,98,even,C3",
-      ],
-      input: queries.map(((typed, _)) => "{typed}\n").join(""),
-    )
-      == CommandResult {
-        exit_code: 1,
-        stdout: queries.map(((typed, verdict)) => "{typed}: {verdict}\n").join(""),
-        stderr: "routes: r.csv: line 3 is refused: 51 Wilkes\u{2013}Barre St is already in 1-99 odd on Wilkes-Barre St (route C1), from line 2\n",
-      }
-  })
+  expect_answers(
+    [
+      "Wilkes-Barre St,1,99,odd,C1",
+      "Wilkes\u{2013}Barre St,51,149,odd,C2",
+      "Wilkes\u{2011}Barre St,2,98,even,C3",
+    ],
+    [
+      ("51 Wilkes\u{2013}Barre St", "route C1"),
+      ("3 WILKES\u{2014}BARRE ST", "route C1"),
+      ("4 Wilkes-Barre St", "route C3"),
+      ("6 Wilkes\u{2212}Barre St", "route C3"),
+      ("101 Wilkes\u{2013}Barre St", "no route"),
+      ("3 Wilkes Barre St", unknown),
+      ("3 WilkesBarre St", unknown),
+    ],
+    [
+      "line 3 is refused: 51 Wilkes\u{2013}Barre St is already in 1-99 odd on Wilkes-Barre St (route C1), from line 2",
+    ],
+  )
 }
 
 test "invisible characters get no column, number, parity or address refused" with scenarios {
@@ -416,76 +396,50 @@ test "invisible characters get no column, number, parity or address refused" wit
     "Main St,2,12\u{200b}A \u{200b},even\u{200b},C2",
   ]
 
-  with_tool(() => {
-    write_file("r.csv", "{lines.join("\n")}\n")
-    expect run_command(
-      "r.csv",
-      input: "7\u{200b} Main St\n\u{200b} 99 Main St\n1\u{2060}2a Main St\n12B Main St\n",
-    )
-      == CommandResult {
-        stdout: "7\u{200b} Main St: route C1\n\u{200b} 99 Main St: route C1\n1\u{2060}2a Main St: route C2\n12B Main St: no route\n",
-      }
-  })
+  expect_answers_from("{lines.join("\n")}\n", [
+    ("7\u{200b} Main St", "route C1"),
+    ("\u{200b} 99 Main St", "route C1"),
+    ("1\u{2060}2a Main St", "route C2"),
+    ("12B Main St", "no route"),
+  ])
 }
 
 test "an invisible character hides no conflict, and parts no number from its street"
     with scenarios {
-  with_tool(() => {
-    expect run_on(
-      ["Main St,1,99,odd,C1", "Main St,\u{200b}51,149,\u{200b}odd,C2"],
-      input: "7\u{200b}Main St\n101 Main St\n",
-    )
-      == CommandResult {
-        exit_code: 1,
-        stdout: "7\u{200b}Main St: not an address such as 12A Main St\n101 Main St: no route\n",
-        stderr: "routes: r.csv: line 3 is refused: 51 Main St is already in 1-99 odd on Main St (route C1), from line 2\n",
-      }
-  })
+  expect_answers(
+    ["Main St,1,99,odd,C1", "Main St,\u{200b}51,149,\u{200b}odd,C2"],
+    [("7\u{200b}Main St", not_an_address), ("101 Main St", "no route")],
+    ["line 3 is refused: 51 Main St is already in 1-99 odd on Main St (route C1), from line 2"],
+  )
 }
 
-test "a control character gets a street or an address refused, unless it's a space" with scenarios {
-  with_tool(() => {
-    expect run_on(
-      ["Main\u{0} St,1,9,odd,C1", "Main\tSt,1,9,odd,C2"],
-      input: "1 Main St\n1 Main\u{0} St\n",
-    )
-      == CommandResult {
-        exit_code: 1,
-        stdout: "1 Main St: route C2\n1 Main\u{fffd} St: not an address such as 12A Main St\n",
-        stderr: "routes: r.csv: line 2 is refused: the street has a control character\n",
-      }
-  })
+test "a control character gets a street refused, unless it's a space" with scenarios {
+  expect_answers(
+    ["Main\u{0} St,1,9,odd,C1", "Main\tSt,1,9,odd,C2"],
+    [("1 Main St", "route C2")],
+    ["line 2 is refused: the street has a control character"],
+  )
 }
 
-test "a control character gets a route refused" with scenarios {
-  why = "the route has a control character"
+test "a control character gets an address refused, and isn't printed" with scenarios {
   with_tool(() => {
-    expect run_on(
-      ["Elm St,1,9,odd,\u{0}", "Elm St,1,9,odd,C1\u{7f}", "Elm St,1,9,odd,C2"],
-      "'1 Elm St'",
-    )
-      == CommandResult {
-        exit_code: 1,
-        stdout: "1 Elm St: route C2\n",
-        stderr: "routes: r.csv: line 2 is refused: {why}\nroutes: r.csv: line 3 is refused: {why}\n",
-      }
-  })
-}
-
-// Asks about each address on standard input, and expects its verdict. Any `refusals` are all of
-// them.
-fn expect_answers(rows: [Str], queries: [(Str, Str)], refusals: [Str] = []) {
-  with_tool(() => {
-    expect run_on(rows, input: queries.map(((typed, _)) => "{typed}\n").join("")) == CommandResult {
-      exit_code: if refusals.is_empty() { 0 } else { 1 },
-      stdout: queries.map(((typed, verdict)) => "{typed}: {verdict}\n").join(""),
-      stderr: refusals.map(refusal => "routes: r.csv: {refusal}\n").join(""),
+    expect run_command("town.csv", input: "1 Main St\n1 Main\u{0} St\n") == CommandResult {
+      exit_code: 1,
+      stdout: "1 Main St: route C1\n1 Main\u{fffd} St: {not_an_address}\n",
     }
   })
 }
 
-const unknown = "no route (unknown street)"
-const several = "no route (more than one street fits)"
+test "a control character gets a route refused" with scenarios {
+  expect_answers(
+    ["Elm St,1,9,odd,\u{0}", "Elm St,1,9,odd,C1\u{7f}", "Elm St,1,9,odd,C2"],
+    [("1 Elm St", "route C2")],
+    [
+      "line 2 is refused: the route has a control character",
+      "line 3 is refused: the route has a control character",
+    ],
+  )
+}
 
 test "a street with no accepted range is unknown, and a gap on another isn't" with scenarios {
   expect_answers(
@@ -757,7 +711,7 @@ test "a refused row isn't found by adding a word" with scenarios {
       ("5 Pine", unknown),
       ("51 Elm", "route C3 (taken as Elm Rd)"),
       ("101 Elm", "no route"),
-      ("Oak", "not an address such as 12A Main St"),
+      ("Oak", not_an_address),
     ],
     [
       "line 3 is refused: \"both\" isn't odd, even or mixed",
@@ -796,16 +750,6 @@ test "a marker word before a # is the unit's, so the word is added before it" wi
     ["Wood Lot,1,9,odd,C1", "Wood St,1,9,odd,C2"],
     [("1 Wood Lot #3", "route C2 (taken as Wood St)"), ("1 Wood Lot Unit 3", "route C1")],
   )
-}
-
-// Expects a file to be refused whole, with no answer for a street that's in it.
-fn expect_unusable(lines: [Str], why: Str) {
-  with_tool(() => {
-    write_file("r.csv", "{lines.join("\n")}\n")
-    expected = CommandResult { exit_code: 2, stderr: "routes: r.csv: {why}\n" }
-    expect run_command("r.csv '1 Main St' '1 Elm St'") == expected
-    expect run_command("r.csv", input: "1 Elm St\n") == expected
-  })
 }
 
 test "a stray quote in the header gets the file refused" with scenarios {
@@ -865,16 +809,15 @@ test "nor is it a route, though it may be a note" with scenarios {
     "Oak St,1,9,odd,--,",
   ]
 
-  with_tool(() => {
-    write_file("r.csv", "{lines.join("\r\n")}\r\n")
-    expect run_command("r.csv '1 Elm St' '1 Oak St'") == CommandResult {
-      exit_code: 1,
-      stdout: "1 Elm St: route C-2\n1 Oak St: {unknown}\n",
-      stderr: [4, 5, 7]
-        .map(line => "routes: r.csv: line {line} is refused: the route has no letter or digit\n")
-        .join(""),
-    }
-  })
+  expect_answers_from(
+    "{lines.join("\r\n")}\r\n",
+    [("1 Elm St", "route C-2"), ("1 Oak St", unknown)],
+    [
+      "line 4 is refused: the route has no letter or digit",
+      "line 5 is refused: the route has no letter or digit",
+      "line 7 is refused: the route has no letter or digit",
+    ],
+  )
 }
 
 test "a route that's found by adding a word names its street, as its row has it" with scenarios {
@@ -980,22 +923,15 @@ test "a direction that's typed against a number is a suffix, and no name is gues
 }
 
 test "a file that's cut short in its last route still loads" with scenarios {
-  with_tool(() => {
-    write_file("r.csv", "street,first,last,parity,route\nElm St,1,9,odd,C00")
-    expect run_command("r.csv '7 Elm St'") == CommandResult { stdout: "7 Elm St: route C00\n" }
-  })
+  expect_answers_from("street,first,last,parity,route\nElm St,1,9,odd,C00", [
+    ("7 Elm St", "route C00"),
+  ])
 }
 
 test "a file holds one town, whatever its other columns say" with scenarios {
-  with_tool(() => {
-    write_file(
-      "r.csv",
-      "zip,street,first,last,parity,route\n1,Elm St,1,9,odd,C1\n2,Elm St,1,9,odd,C2\n",
-    )
-    expect run_command("r.csv '1 Elm St'") == CommandResult {
-      exit_code: 1,
-      stdout: "1 Elm St: route C1\n",
-      stderr: "routes: r.csv: line 3 is refused: 1 Elm St is already in 1-9 odd on Elm St (route C1), from line 2\n",
-    }
-  })
+  expect_answers_from(
+    "zip,street,first,last,parity,route\n1,Elm St,1,9,odd,C1\n2,Elm St,1,9,odd,C2\n",
+    [("1 Elm St", "route C1")],
+    ["line 3 is refused: 1 Elm St is already in 1-9 odd on Elm St (route C1), from line 2"],
+  )
 }
