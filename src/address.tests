@@ -5,12 +5,12 @@ test "case, spacing, punctuation and invisible characters don't make another str
   expect key(name) == key("Main St")
 }
 
-test "nor does the way that an accent or an apostrophe was typed" {
+test "the way that an accent or an apostrophe was typed doesn't make another street" {
   expect key("CAN\u{303}ADA RD") == key("Cañada Rd")
   expect key("O’Farrell St") == key("O'Farrell St")
 }
 
-test "a character that matches a letter from A to Z is an initial too" {
+test "a character that matches a letter from A to Z can be an initial" {
   expect key("\u{212a}.\u{17f}. Ave") == key("KS Ave")  // The Kelvin sign and the long s.
 }
 
@@ -21,12 +21,12 @@ test "a Turkish name is the same street in capitals" {
   expect key("Żytnia") != key("Zytnia")  // On any other letter, the dot is an accent.
 }
 
-test "İ counts as I with an accent under it too" {
+test "İ counts as I, even with an accent under it" {
   expect key("İ\u{323} St") == key("Ị St")
   expect key("į\u{307}\u{303} g.") == key("Į\u{303} G.")  // Lithuanian keeps the dot in lower case.
 }
 
-test "other names are other streets" {
+test "names that differ in a word, an accent or a break between words are different streets" {
   expect key("Main St") != key("Main Ave")
   expect key("Main St") != key("N Main St")
   expect key("Cañada Rd") != key("Canada Rd")
@@ -63,6 +63,6 @@ test "a street's name may begin with a letter or a number of its own" {
   expect Address.parse("12 5th Ave")?.street.name == "5th Ave"
 }
 
-test "an address needs both parts" {
+test "an address needs both a number and a street" {
   expect Address.parse(each("", "12", "12 .", "Main St", "Main St 12", "12AB Main St")) is none
 }

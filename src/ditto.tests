@@ -53,7 +53,7 @@ test "each line is one loaded range, or is named by one refusal" (
   expect accounted_lines(loaded, lines.size) == List.filled_by(lines.size - 1, i => i + 2)
 }
 
-test "marks in the header get the whole file refused, or leave every line accounted for" (
+test "ditto marks in the header get the whole file refused, or leave every line accounted for" (
   blanks_above: List<Bool>,
   in_header: Dittos,
   drawn: List<Dittos>,

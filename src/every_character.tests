@@ -30,7 +30,7 @@ fn in_other_cases(name: Str) -> List<Text> {
   [unicode.upper(name), unicode.lower(name), unicode.lower_simple(name), capitals, titles]
 }
 
-test "nor does its case" {
+test "no character's case makes another street" {
   for char in characters() {
     if in_other_cases("{char}").all(other => other == "{char}") { continue }
 
@@ -49,7 +49,7 @@ test "ı and İ count as I, whatever comes after them" {
   }
 }
 
-test "a dot stays on any other letter, whatever accent is with it" {
+test "a dot stays on a letter other than I, whatever accent is with it" {
   for char in characters().filter(char => unicode.category(char).label == "Mn") {
     expect key("Iz{char}\u{307} St") != key("Iz{char} St")
   }
@@ -140,7 +140,7 @@ fn is_route(name: Str) -> Bool {
 
 // The other side of the rule. It would be easy to pass the tests above by giving every name one
 // key.
-test "any other character stays in the name, and only loses its case" {
+test "a character that no rule names stays in a street's name, and only loses its case" {
   var changed = ""
   for char in characters() {
     if char.is_space() or unicode.is_default_ignorable(char) or is_refused_control(char) {

@@ -14,7 +14,7 @@ test "a suffix's case and leading zeros don't count" {
   expect "{number("012a")}" == "12A"
 }
 
-test "anything but digits and one letter is refused" {
+test "a house number with anything but digits and one letter is refused" {
   text = each("", "A", "A12", "12AB", "12-A", "12 A", "12½", "12é", "-2", "+2", "1.5", " 2")
   expect HouseNumber.parse(text) is none
 }
@@ -28,7 +28,7 @@ test "a printed number reads back the same" (house: HouseNumber) {
   expect HouseNumber.parse("{house}") == house
 }
 
-test "the lowest number on a side" {
+test "lowest_on finds the first number on a side, or none if the side has none" {
   expect lowest_on(:even, number("12A"), number("20")) == number("12A")
   expect lowest_on(:odd, number("12A"), number("20")) == number("13")
   expect lowest_on(:odd, number("12"), number("12Z")) is none

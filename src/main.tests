@@ -14,7 +14,7 @@ test "each address on the command line gets its route, or none" with scenarios {
   })
 }
 
-test "with no addresses, they're read from standard input" with scenarios {
+test "with no address on the command line, addresses are read from standard input" with scenarios {
   with_tool(() => {
     expect run_command("town.csv", input: "7\tMain St\r\n\n  7 Elm St")
       == CommandResult { stdout: "7 Main St: route C1\n7 Elm St: no route (unknown street)\n" }
@@ -526,7 +526,7 @@ test "a direction that may be a street's own name isn't shortened" with scenario
   )
 }
 
-test "any other direction is shortened, if it's the first word or the last" with scenarios {
+test "a first or last direction is shortened, if it can't be the street's own name" with scenarios {
   expect_answers(
     [
       "N Broadway,1,9,odd,C1",
@@ -625,7 +625,7 @@ test "a street is found without its common word" with scenarios {
   )
 }
 
-test "the word is added before any units, and the longer name is matched as any other"
+test "a common word is added before any units, and the longer name is matched as any other"
     with scenarios {
   expect_answers(
     [
@@ -764,7 +764,8 @@ test "a stray quote in the header gets the file refused" with scenarios {
   )
 }
 
-test "it's named before the columns that it hides, and below any blank rows" with scenarios {
+test "a header that runs on below blank rows is reported before the columns that it hides"
+    with scenarios {
   expect_unusable(
     [
       "", "\"", "\",,", "street,first,last,\"parity,route", "Main St,1,9,odd,\"",
@@ -798,7 +799,7 @@ test "a ditto mark that a spreadsheet has quoted is no street" with scenarios {
   )
 }
 
-test "nor is it a route, though it may be a note" with scenarios {
+test "a ditto mark is no route, though it may be a note" with scenarios {
   lines = [
     "\"",
     "\",,",
@@ -845,7 +846,7 @@ test "a route that's found by adding a word names its street, as its row has it"
   )
 }
 
-test "a street's name can't forge an answer either" with scenarios {
+test "a line break or a tab in a street's name can't forge an answer" with scenarios {
   expect_answers(
     ["\" Elm\rSt \",1,9,odd,C1", "Oak\tSt,1,9,odd,C2"],
     [
@@ -877,7 +878,7 @@ test "a spreadsheet's error is no route, and doesn't keep out the real one" with
   )
 }
 
-test "nor is it a street" with scenarios {
+test "a spreadsheet's error is no street" with scenarios {
   expect_answers(
     ["#REF!,x,9,odd,C1", "#N/A,1,9,odd,C2", "#9 Mine Rd,1,9,odd,C3"],
     [("1 #N/A", unknown), ("1 #9 Mine Rd", "route C3")],

@@ -120,7 +120,9 @@ fn written(name: Name) -> Text {
     .join("")
 }
 
-test "so is a longer one, in any case and with any punctuation" (name: Name) {
+test "a name of up to eight words, in any case and punctuation, is read as the model reads it" (
+  name: Name,
+) {
   expect_as_modeled(name.map(((word, _, _)) => word), written(name))
 }
 

@@ -120,7 +120,7 @@ test "a spreadsheet's error is refused however it's padded, and loads once it lo
     == if is_error { "the {column.name} looks like a spreadsheet error" } else { "loads" }
 }
 
-test "of all that can follow a #, only A to Z in either case make it an error" {
+test "of all that can follow a #, only A to Z in either case make a spreadsheet's error" {
   column = each(Column.all)
   var found = ""
   for char in characters() {
@@ -130,7 +130,7 @@ test "of all that can follow a #, only A to Z in either case make it an error" {
   expect found == "ABCDEFGHIJKLMNOPQRSTUVWXYZabcdefghijklmnopqrstuvwxyz"
 }
 
-test "only a file's rows are held to this, and a caller may use any name" {
+test "a placeholder is refused only in a file, and a caller may use one as a name" {
   name = each("\"", "--", "#N/A")
   expect Street.parse(name)?.name == name
   expect span("1", "9", :odd, route: name).route == name

@@ -60,7 +60,7 @@ test "a control character is reported where a blank street or route would be" {
   expect refusals(row) == ["line 2 is refused: {why}"]
 }
 
-test "so is a placeholder" {
+test "a placeholder is reported where a blank street or route would be" {
   (cell, what) = each(("--", "has no letter or digit"), ("#N/A", "looks like a spreadsheet error"))
   (row, why) = each(
     ("?,1,9,odd", "expected 5 cells, but found 4"),
