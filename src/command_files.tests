@@ -2,13 +2,64 @@
 import server/scenarios
 import ./command { expect_answers, expect_answers_from, expect_unusable, town, unknown }
 
-// Conflicts, and the limits of a file
+// Conflicts
 
 test "a conflict is named, and the earlier range keeps its addresses" with scenarios {
   expect_answers_from(
     town + "Main St,98,120,mixed,C4\n",
     [("98 Main St", "route C3"), ("110 Main St", "no route")],
     ["line 5 is refused: 98 Main St is already in 12A-98 even on Main St (route C3), from line 4"],
+  )
+}
+
+test "a conflict names the lowest shared house, even on one route, and its row is left out whole"
+    with scenarios {
+  expect_answers(
+    [
+      "Main St,11,19,odd,C1",
+      "Main St,6,8,even,C2",
+      "Main St,1,99,mixed,C1",
+      "Main St,19,21,odd,C1",
+      "Main St,9,10Z,mixed,C3",
+    ],
+    [
+      ("1 Main St", "no route"),
+      ("6 Main St", "route C2"),
+      ("21 Main St", "no route"),
+      ("10Z Main St", "route C3"),
+      ("11 Main St", "route C1"),
+    ],
+    [
+      "line 4 is refused: 6 Main St is already in 6-8 even on Main St (route C2), from line 3",
+      "line 5 is refused: 19 Main St is already in 11-19 odd on Main St (route C1), from line 2",
+    ],
+  )
+}
+
+// Columns, and the limits of a file
+
+test "a spreadsheet's export loads, with its padding, its quotes and its columns in any order"
+    with scenarios {
+  lines = [
+    "\u{feff}Route,Note,PARITY, Last ,First,Street",
+    ",,,,,",
+    " C1 ,\"dog, at gate\",ODD,199,100,\"King, Jr Way\"",
+    "C2,,Even,0199,0100,King Jr Way",
+  ]
+
+  expect_answers_from("{lines.join("\r\n")}\r\n", [
+    ("101 King Jr Way", "route C1"),
+    ("0100 King, Jr. Way", "route C2"),
+    ("199 King Jr", "route C1 (taken as King, Jr Way)"),
+    ("199A King Jr Way", "no route"),
+    ("198Z King Jr Way", "route C2"),
+  ])
+}
+
+test "a repeated column gets the file refused" with scenarios {
+  expect_unusable(
+    ["street,first,last,parity,route,Route", "Main St,1,9,odd,C1,C2"],
+    "the first row has more than one column named route",
   )
 }
 
@@ -203,5 +254,21 @@ test "a spreadsheet's error is no street" with scenarios {
       "line 2 is refused: the street looks like a spreadsheet error",
       "line 3 is refused: the street looks like a spreadsheet error",
     ],
+  )
+}
+
+test "a placeholder for a route is reported before a range that holds no address" with scenarios {
+  expect_answers(
+    ["Main St,2,2,odd,--", "Main St,1,9,odd,C1"],
+    [("1 Main St", "route C1")],
+    ["line 2 is refused: the route has no letter or digit"],
+  )
+}
+
+test "a placeholder for a route is reported after a range that's backward" with scenarios {
+  expect_answers(
+    ["Main St,9,1,odd,#N/A", "Main St,1,9,odd,C1"],
+    [("1 Main St", "route C1")],
+    ["line 2 is refused: the first number is after the last"],
   )
 }

@@ -2,6 +2,23 @@
 import server/scenarios
 import ./command { expect_answers, expect_answers_from, not_an_address, unknown }
 
+// House numbers
+
+test "a house number is digits that fit in 64 bits, and at most one letter" with scenarios {
+  expect_answers(
+    ["Main St,0,9223372036854775807Z,mixed,C1", "Elm St,1,9223372036854775808,odd,C2"],
+    [
+      ("0 Main St", "route C1"),
+      ("9223372036854775807z Main St", "route C1"),
+      ("9223372036854775808 Main St", not_an_address),
+      ("12AB Main St", not_an_address),
+      ("12-A Main St", not_an_address),
+      ("1 Elm St", unknown),
+    ],
+    ["line 3 is refused: \"9223372036854775808\" isn't a house number such as 12 or 12A"],
+  )
+}
+
 // Initials
 
 test "a house has one route, however its street's initials are written" with scenarios {
@@ -86,7 +103,7 @@ test "initials take in a letter beside them, and are shown as written" with scen
   )
 }
 
-// Apostrophes, hyphens and invisible characters
+// Apostrophes, accents, hyphens and invisible characters
 
 test "a house has one route, whichever apostrophe its street has" with scenarios {
   expect_answers(
@@ -98,6 +115,28 @@ test "a house has one route, whichever apostrophe its street has" with scenarios
     ],
     [
       "line 3 is refused: 9 Kaʻahumanu Ave is already in 1-9 odd on Ka'ahumanu Ave (route C1), from line 2",
+    ],
+  )
+}
+
+test "an apostrophe and an accent count, however they're typed and in any case" with scenarios {
+  expect_answers(
+    [
+      "O'Farrell St,1,9,odd,C1",
+      "Cañada Rd,1,9,odd,C2",
+      "Işık Sk,1,9,odd,C3",
+      "O’FARRELL STREET,9,19,odd,C4",
+    ],
+    [
+      ("1 O’Farrell Street", "route C1"),
+      ("1 OFarrell St", unknown),
+      ("11 O`Farrell St", "no route"),
+      ("1 CAN\u{303}ADA RD", "route C2"),
+      ("1 Canada Rd", unknown),
+      ("1 IŞIK SK", "route C3"),
+    ],
+    [
+      "line 5 is refused: 9 O’FARRELL STREET is already in 1-9 odd on O'Farrell St (route C1), from line 2",
     ],
   )
 }

@@ -62,7 +62,7 @@ test "a reader that goes away ends the tool with 141" with scenarios {
   })
 }
 
-// What's typed, and the line that answers it in the town above.
+// What's typed, and the line that answers it in town.csv.
 table Query    | typed: Str          | reply: Str                                       | is_address: Bool {
   past_the_end | "99Z Main St"       | "99Z Main St: no route"                          | true
   served       | " 12a\tMAIN ST. "   | "12a MAIN ST.: route C3"                         | true
@@ -154,6 +154,35 @@ test "a list of addresses isn't taken for one that has no route" with scenarios 
 
     expect run_command("town.csv", input: "7 Main St\r8 Main St\r") == expected
     expect run_command("town.csv '7 Main St\n8 Main St'") == expected
+  })
+}
+
+test "a line ends at LF or CR LF, in a file and on standard input, and never at a lone CR"
+    with scenarios {
+  lines = [
+    "street,first,last,parity,route,note",
+    "Main St,1,9,odd,C1,",
+    "Elm St,1,9,odd,C2,\"see",
+    "above\"",
+    "Oak St,1,9,odd,C3,",
+  ]
+
+  input = "  7\tMain St \r\n\r\n \t\n1 Elm St\r\n1 Main St\r3 Main St\n1 Oak St"
+  answers = """
+    7 Main St: route C1
+    1 Elm St: {unknown}
+    1 Main St\u{fffd}3 Main St: {not_an_address}
+    1 Oak St: route C3
+
+    """
+
+  with_tool(() => {
+    write_file("r.csv", "{lines.join("\r\n")}\r\n")
+    expect run_command("r.csv", input: input) == CommandResult {
+      exit_code: 1,
+      stdout: answers,
+      stderr: "routes: r.csv: line 3 is refused: a quoted cell runs on to line 4\n",
+    }
   })
 }
 
