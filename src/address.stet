@@ -14,6 +14,13 @@ pub type Street {
 }
   claim is_control_free(@name)
 
+// What a name turns out to be. One with several faults gets the first of them.
+pub type NameReading =
+  | street(Street)
+  | has_control  // It has a control character that isn't white space.
+  | blank        // Nothing is left of it once spaces and punctuation are set aside.
+  | ends_in_unit
+
 // Returns none if the name has a control character that isn't white space, if nothing is left of it
 // once spaces and punctuation are set aside, or if it ends in a unit.
 pub fn Street.parse(name: Str) -> Street? {
@@ -22,13 +29,22 @@ pub fn Street.parse(name: Str) -> Street? {
 
   claim result?.key == if is_street { some(key_of(spelling_of(name))) } else { none }
 
-  if has_control(name) { return none }
+  match take read_name(name) {
+    :street(street) => street
+    :has_control | :blank | :ends_in_unit => none
+  }
+}
+
+// Reads a name as `Street.parse` does, and says why if it's no street.
+pub fn read_name(name: Str) -> NameReading {
+  if has_control(name) { return :has_control }
 
   proof a_part_is_control_free(name, unicode.trim(name))
   spelling = spelling_of(name)
-  if spelling.is_empty() or before_unit(spelling) is not none { return none }
+  if spelling.is_empty() { return :blank }
+  if before_unit(spelling) is not none { return :ends_in_unit }
 
-  Street { name: unicode.trim(name), key: key_of(spelling) }
+  :street(Street { name: unicode.trim(name), key: key_of(spelling) })
 }
 
 // Returns the keys that this street's name has with each common word added at its end.

@@ -89,12 +89,29 @@ pub fn Range.new(
   }
 
   if last < first { fail :backward }
+  check_route(route)
+  of_checked_parts(street, first, last, parity, route) else fail :empty
+}
+
+pub fn check_route(route: Str) fails InvalidRange {
   if looks_blank(route) { fail :no_route }
   if has_control(route) { fail :control_in_route }
+}
+
+// The last step of `Range.new`, for a caller that has checks of its own to make just before it.
+// Returns none if the range would hold no address.
+pub fn of_checked_parts(
+  take street: Street,
+  first: HouseNumber,
+  last: HouseNumber,
+  parity: Parity,
+  route: Str,
+) -> Range? {
+  proved require first <= last and not looks_blank(route) and is_control_free(route)
 
   has_odd = includes(parity, :odd) and lowest_on(:odd, first, last) is not none
   has_even = includes(parity, :even) and lowest_on(:even, first, last) is not none
-  if not has_odd and not has_even { fail :empty }
+  if not has_odd and not has_even { return none }
 
   Range { street, first, last, parity, route }
 }

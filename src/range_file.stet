@@ -2,13 +2,12 @@
 // load.
 import csv
 import unicode
-import ./address { Street, ends_in_unit }
+import ./address { Street, read_name }
 import ./blank { is_filled, looks_blank, without_invisibles }
-import ./control { has_control }
 import ./house_number { HouseNumber }
 import ./index { Conflict, Index }
 import ./placeholder { Placeholder }
-import ./range { InvalidRange, Parity, Range }
+import ./range { InvalidRange, Parity, Range, check_route, of_checked_parts }
 
 pub data Loaded { index: Index, refused: List<Refusal> }
 pub data Refusal { line: Size, reason: Reason }
@@ -75,7 +74,8 @@ pub spec fn lines_taken(row: [List<u8>]) -> Int {
   1 + row.sum(cell => cell.count(byte => byte == '\n'))
 }
 
-pub spec fn lines_named(refusal: Refusal) -> Int {
+// How many of the file's lines a refusal stands for.
+pub spec fn lines_refused(refusal: Refusal) -> Int {
   if refusal.reason is :runs_on(last_line) { last_line - refusal.line + 1 } else { 1 }
 }
 
@@ -90,7 +90,7 @@ pub spec fn has_letter_or_digit(text: Str) -> Bool {
   any char in text.chars { unicode.is_letter(char) or unicode.is_digit(char) }
 }
 
-pub spec fn is_named(range: Range) -> Bool {
+pub spec fn has_no_bare_mark(range: Range) -> Bool {
   has_letter_or_digit(range.street.name) and has_letter_or_digit(range.route)
 }
 
@@ -106,7 +106,7 @@ pub fn load(text: Str) -> Loaded fails BadFile {
 
   // Nor is a line: the header and each range stand for just one, and the refusals name the others.
   claim if succeeds {
-    1 + result.index.ranges.size + result.refused.sum(lines_named) == rows.sum()
+    1 + result.index.ranges.size + result.refused.sum(lines_refused) == rows.sum()
   }
 
   // A conflict names a range that's still in the index, and an address that it holds.
@@ -116,7 +116,7 @@ pub fn load(text: Str) -> Loaded fails BadFile {
 
   // No mail is filed under a bare mark, or sent to one.
   claim if succeeds {
-    every range in result.index.ranges { is_named(range) }
+    every range in result.index.ranges { has_no_bare_mark(range) }
   }
 
   var reader = csv.reader(text, ',')
@@ -129,11 +129,11 @@ pub fn load(text: Str) -> Loaded fails BadFile {
       == rows.size
     invariant 1
         + index.ranges.size
-        + refused.sum(lines_named)
+        + refused.sum(lines_refused)
         + filled_rows(reader.remaining()).sum()
       == rows.sum()
     invariant every refusal in refused { is_in_the_way(refusal.reason, index.ranges) }
-    invariant every range in index.ranges { is_named(range) }
+    invariant every range in index.ranges { has_no_bare_mark(range) }
 
     range = columns.read_range(reader.row, reader.line) catch reason {
       refused.push(Refusal { line: reader.line, reason })
@@ -209,11 +209,12 @@ fn find_column(names: [Text], name: Str) -> Size fails BadFile {
   names.find_where(other => other == name) else fail :missing_column(name)
 }
 
+// A row is refused for its first fault, so the order of these checks decides what a user is told.
 fn Columns.read_range(self, row: [Text], line: Size) -> Range fails Reason {
   spec taken = lines_taken(row.map(cell => cell.bytes))
 
-  claim if succeeds { taken == 1 and is_named(result) }
-  claim if fails reason { lines_named(Refusal { line, reason }) == taken }
+  claim if succeeds { taken == 1 and has_no_bare_mark(result) }
+  claim if fails reason { lines_refused(Refusal { line, reason }) == taken }
   claim never fails :conflict(_, _)
 
   if runs_on_to(row, line) is some(last_line) { fail :runs_on(last_line) }
@@ -223,27 +224,27 @@ fn Columns.read_range(self, row: [Text], line: Size) -> Range fails Reason {
   first = read_number(row[@first])
   last = read_number(row[@last])
   parity = Parity.from_name(keyword(row[@parity])) else fail :bad_parity(row[@parity])
-  route = unicode.trim(row[@route])
-  range = Range.new(street, first, last, parity, route) catch problem {
-    // A placeholder is reported where a blank route would be, which is before an empty range.
-    if problem is :empty { check_route(route) }
-    fail Reason.invalid(problem)
-  }
+  if last < first { fail :invalid(:backward) }
 
-  check_route(route)
-  range
+  route = read_route(row[@route])
+  of_checked_parts(street, first, last, parity, route) else fail :invalid(:empty)
 }
 
 fn read_street(cell: Str) -> Street fails Reason {
-  street = Street.parse(cell)
-  if street is none and has_control(cell) { fail :control_in_street }
-  if street is none and not ends_in_unit(cell) { fail :no_street }
+  reading = read_name(cell)
+  if reading is :has_control { fail :control_in_street }
+  if reading is :blank { fail :no_street }
   if Placeholder.of(unicode.trim(cell)) is some(found) { fail :placeholder_street(found) }
-  street else fail :unit_in_street
+
+  :street(street) = take reading else fail :unit_in_street
+  street
 }
 
-fn check_route(route: Str) fails Reason {
+fn read_route(cell: Str) -> Str fails Reason {
+  route = unicode.trim(cell)
+  check_route(route) catch problem { fail Reason.invalid(problem) }
   if Placeholder.of(route) is some(found) { fail :placeholder_route(found) }
+  route
 }
 
 fn read_number(cell: Str) -> HouseNumber fails Reason {

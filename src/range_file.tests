@@ -46,6 +46,22 @@ test "each kind of bad row has its reason" {
   expect refusals(row) == ["line 2 is refused: {why}"]
 }
 
+// Each row has one fault fewer than the row above it.
+test "a row with several faults is refused for the first of them" {
+  (row, why) = each(
+    ("\" \n\",x,y,both", "a quoted cell runs on to line 3"),
+    (" ,x,y,both", "expected 5 cells, but found 4"),
+    (" ,x,y,both,", "the street is blank"),
+    ("Main St,x,y,both,", "\"x\" isn't a house number such as 12 or 12A"),
+    ("Main St,4,y,both,", "\"y\" isn't a house number such as 12 or 12A"),
+    ("Main St,4,2,both,", "\"both\" isn't odd, even or mixed"),
+    ("Main St,4,2,odd,", "the first number is after the last"),
+    ("Main St,2,2,odd,", "the route is blank"),
+    ("Main St,2,2,odd,C1", "no number between its ends has its parity"),
+  )
+  expect refusals(row) == ["line 2 is refused: {why}"]
+}
+
 test "a control character is reported where a blank street or route would be" {
   (row, why) = each(
     ("\u{1},1,9,odd", "expected 5 cells, but found 4"),
