@@ -25,9 +25,9 @@ pub type NameReading =
 // once spaces and punctuation are set aside, or if it ends in a unit.
 pub fn Street.parse(name: Str) -> Street? {
   spec is_street =
-    is_control_free(name) and not spelling_of(name).is_empty() and not ends_in_unit(name)
+    is_control_free(name) and not normal_form_of(name).is_empty() and not ends_in_unit(name)
 
-  claim result?.key == if is_street { some(key_of(spelling_of(name))) } else { none }
+  claim result?.key == if is_street { some(key_of(normal_form_of(name))) } else { none }
 
   match take read_name(name) {
     :street(street) => street
@@ -40,16 +40,16 @@ pub fn read_name(name: Str) -> NameReading {
   if has_control(name) { return :has_control }
 
   proof a_part_is_control_free(name, unicode.trim(name))
-  spelling = spelling_of(name)
-  if spelling.is_empty() { return :blank }
-  if before_unit(spelling) is not none { return :ends_in_unit }
+  normal = normal_form_of(name)
+  if normal.is_empty() { return :blank }
+  if before_unit(normal) is not none { return :ends_in_unit }
 
-  :street(Street { name: unicode.trim(name), key: key_of(spelling) })
+  :street(Street { name: unicode.trim(name), key: key_of(normal) })
 }
 
 // Returns the keys that this street's name has with each common word added at its end.
 pub fn longer_keys(street: Street) -> List<Text> {
-  spec words = words_in(spelling_of(street.name))
+  spec words = joined_words(normal_form_of(street.name))
 
   claim result.size == common_forms.size
   claim every i, word in common_forms { result[i].bytes == key_with(words, word.bytes) }
@@ -57,7 +57,7 @@ pub fn longer_keys(street: Street) -> List<Text> {
   // The street's own key is no use here, since one more word changes which directions are
   // shortened: "North Court" is "north ct", but "North Court St" is "n ct st". Any common word does
   // the same.
-  key = key_of("{spelling_of(street.name)} st")
+  key = key_of("{normal_form_of(street.name)} st")
   stem = key[..key.size - "st".size]
   prove every word in common_forms { stem.bytes + word.bytes == key_with(words, word.bytes) } by {
     only_the_last_word_differs(words, word.bytes)
@@ -67,19 +67,19 @@ pub fn longer_keys(street: Street) -> List<Text> {
   common_forms.map(word => "{stem}{word}")
 }
 
-pub fn ends_in_unit(name: Str) -> Bool { before_unit(spelling_of(name)) is not none }
+pub fn ends_in_unit(name: Str) -> Bool { before_unit(normal_form_of(name)) is not none }
 
 // Words are joined again, since a shortened direction may be an initial: "north e st" is "ne st".
-fn key_of(spelling: Str) -> Text {
-  claim result.bytes == spaced(shortened(spelling.bytes.parts(' ')))
+fn key_of(normal: Str) -> Text {
+  claim result.bytes == spaced(shortened(normal.bytes.parts(' ')))
 
-  join_words(shorten(spelling.split(' ').list()))
+  join_words(shorten(normal.split(' ').list()))
 }
 
 // A name's words in lower case, with initials joined, and one space between each two. The rules for
-// whole words only see this, so they can't part two names that are spelled alike.
-fn spelling_of(name: Str) -> Text {
-  claim if is_plain(name) { result.bytes == spaced(words_of(name)) }
+// whole words only see this, so they can't part two names that have the same normal form.
+fn normal_form_of(name: Str) -> Text {
+  claim if is_plain(name) { result.bytes == spaced(unjoined_words(name)) }
 
   // Case is folded first, so that whatever matches a letter, as the Kelvin sign does K, joins too.
   join_words(fold_case(clean(name)).words().list())
@@ -175,14 +175,14 @@ pub fn Address.parse(text: Str) -> Address? {
 // Cuts a text after the last word of its street.
 fn split_units(written: Str) -> (Str, Str) {
   // A # has to end the word before it, or the W of "N.W.#3" wouldn't be an initial.
-  spelling = spelling_of(written.replace("#", " #"))
-  street = without_units(spelling)
+  normal = normal_form_of(written.replace("#", " #"))
+  street = without_units(normal)
 
   // A word may be longer or shorter as it's written, so the street is measured off word by word.
   var left = street.size - street.count(" "), start = 0
   for (end, char) in unicode.char_indices(written) {
     if char is '#' | '.' | ',' or char.is_space() {
-      left -= spelling_of(written[start..end]).size
+      left -= normal_form_of(written[start..end]).size
       if left == 0 { return (written[..end], written[end..]) }
       start = end
     }

@@ -26,8 +26,8 @@ spec fn is_plain(name: Str) -> Bool {
   is_control_free(name) and every byte in cleaned_form(name) { byte < 128 }
 }
 
-// A plain name's words, in lower case.
-spec fn words_of(name: Str) -> List<List<u8>> {
+// A plain name's words in lower case, before its initials are joined: "N.W. 5th" has three.
+spec fn unjoined_words(name: Str) -> List<List<u8>> {
   cleaned_form(name).map(byte => byte.lower_ascii()).word_list()
 }
 
@@ -87,7 +87,7 @@ pub proof fn ascii_names_are_covered(name: Str) {
 // Case, and how much space or punctuation is around the words, don't make another street.
 pub proof fn same_words_are_the_same_street(name: Str, other: Str) {
   require is_plain(name), is_plain(other)
-  require words_of(name) == words_of(other)
+  require unjoined_words(name) == unjoined_words(other)
 
   claim Street.parse(name)?.key == Street.parse(other)?.key
 }
@@ -102,8 +102,8 @@ pub proof fn initials_match_apart_or_together(
   after: [List<u8>],
 ) {
   require is_plain(apart), is_plain(together)
-  require words_of(apart) == before + letters + after
-  require words_of(together) == before + [letters.flat_map(letter => letter)] + after
+  require unjoined_words(apart) == before + letters + after
+  require unjoined_words(together) == before + [letters.flat_map(letter => letter)] + after
   require letters.size >= 2, every letter in letters { is_single_letter(letter) }
   require not (before.last() is some(word) and is_single_letter(word))
   require not (after.first() is some(word) and is_single_letter(word))
@@ -117,23 +117,24 @@ pub proof fn initials_match_apart_or_together(
   spaced_in_two(before + [joined], after)
 
   // In both names the letters make one word, with the same text on each side of it.
-  prove spaced(words_of(apart)) == spaced(words_of(together))
+  prove spaced(unjoined_words(apart)) == spaced(unjoined_words(together))
 }
 
 // Two streets are never taken for one: names without single letters in a row, even once their
 // directions are shortened, have the same key only if they differ by nothing but listed spellings.
 pub proof fn other_words_are_another_street(name: Str, other: Str) {
   require is_plain(name), is_plain(other)
-  require has_no_initials(words_of(name)), has_no_initials(words_of(other))
-  require has_no_initials(shortened(words_of(name))), has_no_initials(shortened(words_of(other)))
-  require not differ_only_as_listed(words_of(name), words_of(other))
+  require has_no_initials(unjoined_words(name)), has_no_initials(unjoined_words(other))
+  require has_no_initials(shortened(unjoined_words(name))),
+    has_no_initials(shortened(unjoined_words(other)))
+  require not differ_only_as_listed(unjoined_words(name), unjoined_words(other))
 
   claim if Street.parse(name) is some(street) { Street.parse(other)?.key != street.key }
 
-  if words_of(name).size > 0 and words_of(other).size > 0 {
-    spaced_splits_back(words_of(name))
-    spaced_splits_back(words_of(other))  // So each spelling gives back its own name's words.
-    keys_tell_words_apart(words_of(name), words_of(other))
+  if unjoined_words(name).size > 0 and unjoined_words(other).size > 0 {
+    spaced_splits_back(unjoined_words(name))
+    spaced_splits_back(unjoined_words(other))  // So each normal form gives back its name's words.
+    keys_tell_words_apart(unjoined_words(name), unjoined_words(other))
   }
 }
 
@@ -161,28 +162,31 @@ proof fn keys_tell_words_apart(a: [List<u8>], b: [List<u8>]) {
   spaced_splits_back(shortened(b))
 }
 
-// The laws from here on hold for any name. These are its words in lower case, with initials joined.
-spec fn words_in(spelling: Str) -> List<List<u8>> { spelling.bytes.parts(' ') }
+// Any name's words in lower case, once its initials are joined: "N.W. 5th" has two.
+spec fn joined_words(normal: Str) -> List<List<u8>> { normal.bytes.parts(' ') }
+
+// The laws from here on hold for any name, plain or not.
 
 // The rules for common words, directions and units never part names that have the same words.
-pub proof fn names_spelled_alike_share_their_fate(name: Str, other: Str) {
+pub proof fn names_with_one_normal_form_share_their_fate(name: Str, other: Str) {
   require is_control_free(name), is_control_free(other)
-  require spelling_of(name) == spelling_of(other)
+  require normal_form_of(name) == normal_form_of(other)
 
   claim Street.parse(name)?.key == Street.parse(other)?.key
 }
 
 // Streets are the same if their words are, once common words and directions are shortened.
 pub proof fn short_forms_name_the_same_street(name: Str, other: Str) {
-  require shortened(words_in(spelling_of(name))) == shortened(words_in(spelling_of(other)))
+  require shortened(joined_words(normal_form_of(name)))
+    == shortened(joined_words(normal_form_of(other)))
 
   claim if Street.parse(name) is some(a) and Street.parse(other) is some(b) { a.key == b.key }
 }
 
 // Any common word can be written in another of its spellings, wherever it stands.
 pub proof fn common_words_match_anywhere(name: Str, other: Str) {
-  spec a = words_in(spelling_of(name))
-  spec b = words_in(spelling_of(other))
+  spec a = joined_words(normal_form_of(name))
+  spec b = joined_words(normal_form_of(other))
 
   require a.size == b.size and every i in 0..a.size { is_same_word(a[i], b[i]) }
 
@@ -203,8 +207,8 @@ proof fn same_words_shorten_alike(a: [List<u8>], b: [List<u8>]) {
 
 // "East St" is never "E St", and the same goes for any direction before any common words.
 pub proof fn east_st_is_never_e_st(name: Str, other: Str) {
-  spec a = words_in(spelling_of(name))
-  spec b = words_in(spelling_of(other))
+  spec a = joined_words(normal_form_of(name))
+  spec b = joined_words(normal_form_of(other))
 
   require a.size == 2 and direction_of(a[0]) is not none and group_of(a[1]) is not none
   require b.size == 2
@@ -234,7 +238,7 @@ spec fn key_with(words: [List<u8>], word: List<u8>) -> [u8] { spaced(shortened(w
 
 // A street's longer keys take in every spelling of every common word, and no other word.
 pub proof fn longer_keys_add_a_common_word(street: Street, word: List<u8>) {
-  spec words = words_in(spelling_of(street.name))
+  spec words = joined_words(normal_form_of(street.name))
 
   claim if group_of(word) is not none {
     any key in longer_keys(street) { key.bytes == key_with(words, word) }

@@ -1,24 +1,24 @@
 // Units, such as "Apt 3" and "#3B", which may end an address and never a street. They're read from
-// a spelling: words in lower case, with initials joined and one space between each two.
+// a normal form: words in lower case, with initials joined and one space between each two.
 
-// Returns what comes before all of a spelling's units.
-pub fn without_units(spelling: Str) -> Str {
-  claim result == street_of(spelling)
+// Returns what comes before all of a normal form's units.
+pub fn without_units(normal: Str) -> Str {
+  claim result == street_of(normal)
 
-  var street = spelling
+  var street = normal
   while before_unit(street) is some(rest) { street = rest }
   street
 }
 
-// Returns what comes before the unit that a spelling ends in, or none if it doesn't end in one. The
-// first word is never part of a unit.
-pub fn before_unit(spelling: Str) -> Str? {
-  claim if result is some(rest) { rest.size < spelling.size }
+// Returns what comes before the unit that a normal form ends in, or none if it doesn't end in one.
+// The first word is never part of a unit.
+pub fn before_unit(normal: Str) -> Str? {
+  claim if result is some(rest) { rest.size < normal.size }
 
-  gap = try spelling.bytes.find_last_where(byte => byte is ' ' | '#')
-  if not is_label(spelling[gap + 1..]) { return none }
+  gap = try normal.bytes.find_last_where(byte => byte is ' ' | '#')
+  if not is_label(normal[gap + 1..]) { return none }
 
-  marked = spelling[..gap + 1].trim_suffix(" ")
+  marked = normal[..gap + 1].trim_suffix(" ")
   before_hash = marked.strip_suffix("#") else return before_marker_word(marked)
   street = before_hash.trim_suffix(" ")
   if street.is_empty() { none } else { before_marker_word(street) else street }
@@ -28,8 +28,8 @@ fn is_label(word: Str) -> Bool {
   word.bytes.any(byte => byte.is_digit()) or (word.size == 1 and word[0].is_letter())
 }
 
-fn before_marker_word(spelling: Str) -> Str? {
-  (before, word) = spelling.cut_last(' ')
+fn before_marker_word(normal: Str) -> Str? {
+  (before, word) = normal.cut_last(' ')
   if is_marker_word(try word) { before } else { none }
 }
 
@@ -43,10 +43,10 @@ table is_marker_word(word: Str) -> Bool {
   else                 => false
 }
 
-spec fn street_of(spelling: Str) -> Str {
-  decreases spelling.size
+spec fn street_of(normal: Str) -> Str {
+  decreases normal.size
 
-  if before_unit(spelling) is some(rest) { street_of(rest) } else { spelling }
+  if before_unit(normal) is some(rest) { street_of(rest) } else { normal }
 }
 
 // One more unit changes nothing, whatever comes before it and however its marker is written. The

@@ -31,20 +31,20 @@ table Gap   | written: Str {
   invisible | "\u{200b}.\u{200b}"
 }
 
-data Spelling { word: Word, is_letter_by_letter: Bool, is_upper: Bool, gap: Gap }
+data TypedWord { word: Word, is_letter_by_letter: Bool, is_upper: Bool, gap: Gap }
 
-fn Spelling.is_single_letters(self) -> Bool {
+fn TypedWord.is_single_letters(self) -> Bool {
   not @word.letters.is_empty() and (@is_letter_by_letter or @word.letters == @word.plain)
 }
 
-fn Spelling.written(self) -> Text {
+fn TypedWord.written(self) -> Text {
   var text: Text = @word.plain
   if @is_single_letters() { text = @word.letters.replace(" ", @gap.written) }
   if @is_upper { text = unicode.upper(text) }
   text + @gap.written
 }
 
-test "a street is read as the words that were meant" (first: Spelling, rest: List<Spelling>) {
+test "a street is read as the words that were meant" (first: TypedWord, rest: List<TypedWord>) {
   var written = first.written(), meant: Text = first.word.plain, previous = first
   for next in rest {
     // This is the rule's limit: nothing shows where one word's letters end and the next's begin.
