@@ -9,13 +9,14 @@ import ./src/index
 import ./src/placeholder
 import ./src/range
 import ./src/range_file
+import ./src/street
 
 pub type HouseNumber = house_number.HouseNumber
 pub type Whole = house_number.Whole
 pub type Suffix = house_number.Suffix
 pub type Side = house_number.Side
 
-pub type Street = address.Street
+pub type Street = street.Street
 pub type Address = address.Address
 
 pub type Range = range.Range

@@ -1,9 +1,10 @@
 // Tries the rule for street names on every character of Unicode, from both sides: what mustn't make
 // another street, and what must.
 import unicode
-import ./address { Address, Street, longer_keys }
+import ./address { Address }
 import ./range_file { Refusal, load }
 import ./samples { characters, span }
+import ./street { Street, longer_keys }
 
 fn key(name: Str) -> Text { Street.parse(name)?.key else "" }
 

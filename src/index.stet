@@ -1,9 +1,10 @@
 // The index of ranges, which finds an address's route and refuses a range that would give an
 // address a second one.
 import sorted
-import ./address { Address, Street, longer_keys }
+import ./address { Address }
 import ./house_number { HouseNumber, Side, lowest_on }
 import ./range { Range }
+import ./street { Street, longer_keys }
 
 pub type Index {
   // The ranges that were accepted, in the order that they were added.

@@ -6,10 +6,11 @@ import io
 import printf
 import system
 import unicode
-import ./address { Address, longer_keys }
+import ./address { Address }
 import ./blank { looks_blank }
 import ./index { Index }
 import ./range_file
+import ./street { longer_keys }
 
 const something_was_refused: u8 = 1
 const unusable_input: u8 = 2

@@ -1,7 +1,7 @@
 // Compares the reading of names and addresses with a model that's written from the ticket's words.
 // The model works on a list of the words that were meant, and never reads the text that they make.
-import ./address { Address, Street, longer_keys }
 import ./samples { at }
+import ./street { Street, longer_keys }
 
 type Kind = common | direction | marker | hash | other
 

@@ -1,8 +1,8 @@
 // A street or a route in a file has to name something. These tests put other things in those cells,
 // and ask what became of the row.
-import ./address { Street }
 import ./range_file { load }
 import ./samples { characters, span }
+import ./street { Street }
 
 type Column = street | route
 

@@ -1,7 +1,8 @@
 // Harms that must never happen, stated over several calls and from a mail sorter's side.
-import ./address { Address, longer_keys }
+import ./address { Address }
 import ./index { Index, overlap }
 import ./range { Range }
+import ./street { longer_keys }
 
 // Whether a new range is accepted or refused, mail that had a route as it's written still goes to
 // that route.

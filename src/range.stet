@@ -1,9 +1,9 @@
 // A range of house numbers on one street, and the route that serves it.
 import unicode
-import ./address { Street }
 import ./blank { looks_blank }
 import ./control { has_control, is_control_free }
 import ./house_number { HouseNumber, Side, lowest_on }
+import ./street { Street }
 
 pub type Parity = odd | even | mixed
 

@@ -2,12 +2,12 @@
 // load.
 import csv
 import unicode
-import ./address { Street, read_name }
 import ./blank { is_filled, looks_blank, without_invisibles }
 import ./house_number { HouseNumber }
 import ./index { Conflict, Index }
 import ./placeholder { Placeholder }
 import ./range { InvalidRange, Parity, Range, check_route, of_checked_parts }
+import ./street { Street, read_name }
 
 pub data Loaded { index: Index, refused: List<Refusal> }
 pub data Refusal { line: Size, reason: Reason }

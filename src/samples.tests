@@ -1,8 +1,9 @@
 // Short ways for tests to write the values that they need.
 import unicode
-import ./address { Address, Street }
+import ./address { Address }
 import ./house_number { HouseNumber }
 import ./range { Parity, Range }
+import ./street { Street }
 
 pub fn number(text: Str) -> HouseNumber { HouseNumber.parse(text) else panic("not a house number") }
 

@@ -1,5 +1,5 @@
-import ./address { longer_keys }
 import ./samples { at }
+import ./street { longer_keys }
 
 fn key(name: Str) -> Text { at("1 {name}").street.key }
 

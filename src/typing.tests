@@ -1,8 +1,8 @@
 // Draws a street's words, writes them in any of the ways that people do, and expects the same words
 // to be read back. So one street is never taken for two, nor two for one.
 import unicode
-import ./address { Street }
 import ./samples { at }
+import ./street { Street }
 
 // `letters` is empty unless the word is made of the letters A to Z, and could be initials.
 table Word   | plain: Str | letters: Str {

@@ -1,5 +1,6 @@
-import ./address { Address, Street, ends_in_unit }
+import ./address { Address }
 import ./samples { at }
+import ./street { Street, ends_in_unit }
 
 test "an address's units are set aside, and a street can't end in one" {
   word = each(
