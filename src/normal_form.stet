@@ -21,8 +21,6 @@ fn clean(name: Str) -> Text {
     invariant cleaned.bytes + cleaned_form(_rest) == cleaned_form(name)
 
     match char {
-      // These become spaces, since dropping them would turn "10.5 Mile Rd" into "105 Mile Rd".
-      '.' | ',' => cleaned.push(' ')
       '‘' | '’' | '‛' | '′' | '＇' | 'ʼ' | 'ʻ' | '`' | '´' => cleaned.push('\'')
       // Unicode takes these for other ways to write ` and ´, and the last for ʼ and then n.
       '\u{1fef}' | '\u{1ffd}' => cleaned.push('\'')
@@ -30,13 +28,16 @@ fn clean(name: Str) -> Text {
       // These are the other hyphens, the dashes and the minus sign.
       '\u{2010}'..='\u{2015}' | '\u{2212}' | '\u{ff0d}' => cleaned.push('-')
       'ı' => cleaned.push('i')  // Both are I in capitals.
-      _ if char.is_space() => cleaned.push(' ')
+      _ if is_word_break(char) => cleaned.push(' ')
       else => if not unicode.is_default_ignorable(char) { cleaned.push_char(char) }
     }
   }
 
   cleaned
 }
+
+// Periods and commas part words too, since dropping them would make "10.5 Mile" into "105 Mile".
+pub fn is_word_break(char: Char) -> Bool { char is '.' | ',' or char.is_space() }
 
 // Turkish pairs İ with i, but Unicode folds it to an i with a second dot, so that dot is dropped.
 fn fold_case(text: Str) -> Text {

@@ -69,6 +69,7 @@ pub fn longer_keys(street: Street) -> List<Text> {
   common_forms.map(word => "{stem}{word}")
 }
 
+// This is for claims and tests. Code asks `read_name`, which makes the normal form only once.
 pub fn ends_in_unit(name: Str) -> Bool { before_unit(normal_form_of(name)) is not none }
 
 // Words are joined again, since a shortened direction may be an initial: "north e st" is "ne st".

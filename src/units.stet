@@ -1,8 +1,35 @@
 // Units, such as "Apt 3" and "#3B", which may end an address and never a street. They're read from
 // a normal form: words in lower case, with initials joined and one space between each two.
+import unicode
+import ./normal_form { is_word_break, normal_form_of }
+
+// Cuts a text, as it was written, after the last word of its street. So "K St N.W., Apt 3" is cut
+// into "K St N.W" and "., Apt 3".
+pub fn split_units(written: Str) -> (Str, Str) {
+  // A # has to end the word before it, or the W of "N.W.#3" wouldn't be an initial.
+  normal = normal_form_of(written.replace("#", " #"))
+  street = without_units(normal)
+
+  // A word may be longer or shorter as it's written, so the street's end is found by measuring each
+  // word's normal form. These words end where those of `normal` do: at a word break, or before a #.
+  // Spaces aren't counted, since joined initials have lost theirs.
+  street_size = street.size - street.count(" ")
+  var measured = 0, start = 0
+  for (end, char) in unicode.char_indices(written) {
+    if is_word_break(char) or char == '#' {
+      measured += normal_form_of(written[start..end]).size
+      if measured == street_size { return (written[..end], written[end..]) }
+      start = end
+    }
+  }
+
+  // The street's last word runs to the end of the text, so there's no unit. `Address.parse` never
+  // gets here, since it only cuts a text that ends in one.
+  (written, "")
+}
 
 // Returns what comes before all of a normal form's units.
-pub fn without_units(normal: Str) -> Str {
+fn without_units(normal: Str) -> Str {
   claim result == street_of(normal)
 
   var street = normal

@@ -73,6 +73,11 @@ test "an address keeps its units as they were written, apart from its street" {
   expect "{address}" == "7 {street}{units}"
 }
 
+test "a text that has no unit is all street" {
+  written = each("Main St", "K St N.W", "Route #9 N")
+  expect split_units(written) == (written, "")
+}
+
 test "a # that's in no unit keeps its spaces" {
   expect at("7 Route #9 N Apt 3").street.key != at("7 Route # 9 N Apt 3").street.key
   expect at("7 Route #9 N Apt 3").street.key != at("7 Route#9 N Apt 3").street.key
