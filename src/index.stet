@@ -58,17 +58,23 @@ pub spec fn overlap(a: Range, b: Range) -> Bool {
   }
 }
 
-// Whether an answer is the right one for a house that may be on any of these streets.
+// Whether an answer is the right one for a house that may be on any of these streets. They're the
+// address's own street, or if `is_word_added`, the streets that a common word makes of it.
 spec fn is_right(
   answer: Answer,
   ranges: [Range],
   street_keys: [Text],
   number: HouseNumber,
+  is_word_added: Bool,
 ) -> Bool {
   match answer {
-    :route(route, _) => any range in ranges { may_hold(range, street_keys, number) }
+    :route(route, taken_as) => any range in ranges { may_hold(range, street_keys, number) }
       and every range in ranges {
         if may_hold(range, street_keys, number) { range.route == route }
+      }
+      and match taken_as {
+        none => not is_word_added
+        some(name) => is_word_added and is_first_to_hold(name, ranges, street_keys, number)
       }
     :gap => any range in ranges { street_keys.has(range.street.key) }
       and not any range in ranges { may_hold(range, street_keys, number) }
@@ -110,17 +116,10 @@ pub fn Index.new() -> Index {
 pub fn Index.look_up(self, address: Address) -> Answer {
   from self
 
-  spec street_keys = if @has_street(address.street) {
-    [address.street.key]
-  } else {
-    longer_keys(address.street)
-  }
+  spec is_word_added = not @has_street(address.street)
+  spec street_keys = if is_word_added { longer_keys(address.street) } else { [address.street.key] }
 
-  claim is_right(result, @ranges, street_keys, address.number)
-  claim if result is :route(_, taken_as) { (taken_as is none) == @has_street(address.street) }
-  claim if result is :route(_, some(name)) {
-    is_first_to_hold(name, @ranges, street_keys, address.number)
-  }
+  claim is_right(result, @ranges, street_keys, address.number, is_word_added)
 
   if @route_for(address) is some(route) { return :route(route, none) }
   if @has_street(address.street) { return :gap }
@@ -129,14 +128,12 @@ pub fn Index.look_up(self, address: Address) -> Answer {
 
 fn Index.look_up_among(self, street_keys: [Text], number: HouseNumber) -> Answer {
   from self
-  claim is_right(result, @ranges, street_keys, number)
-  claim if result is :route(_, taken_as) {
-    taken_as is some(name) and is_first_to_hold(name, @ranges, street_keys, number)
-  }
+  claim is_right(result, @ranges, street_keys, number, is_word_added: true)
 
   var answer = Answer.unknown_street
   for at, key in street_keys {
-    invariant answer is not :ambiguous and is_right(answer, @ranges, street_keys[..at], number)
+    invariant answer is not :ambiguous
+      and is_right(answer, @ranges, street_keys[..at], number, is_word_added: true)
 
     if not @has_street_key(key) { continue }
     if answer is :unknown_street { answer = :gap }
