@@ -44,10 +44,19 @@ pub type Answer =
   | unknown_street  // No range is on the street, even with a common word added.
   | ambiguous       // Two common words would give the address different routes.
 
-// The order of the fields keeps each side of a street together, with its houses in order.
+// The order of the fields keeps each side of a street together, with its houses in order. The side
+// is kept as a Bool, since a variant such as Side has no order, and so can't be in a sorted key.
 data Place { street_key: Text, is_even: Bool, number: HouseNumber }
 
 Place is Ordered
+
+fn Place.new(street_key: Str, side: Side, number: HouseNumber) -> Place {
+  Place { street_key, is_even: side is :even, number }
+}
+
+fn Place.side(self) -> Side {
+  if @is_even { :even } else { :odd }
+}
 
 // A house that's in the range at `position`.
 data Held { number: HouseNumber, position: Size }
@@ -178,7 +187,9 @@ pub fn Index.has_street(self, street: Street) -> Bool {
 fn Index.has_street_key(self, street_key: Str) -> Bool {
   claim result == any range in @ranges { range.street.key == street_key }
 
-  start = Place { street_key, is_even: false, number: HouseNumber { whole: 0 } }
+  // The odd side sorts first and no house is below 0, so no place on the street comes before this
+  // one. Every range has an entry, so if any is on the street, the next entry is too.
+  start = Place.new(street_key, :odd, HouseNumber { whole: 0 })
   @by_end.iter().at_least(start).first() is some(entry) and entry.key.street_key == street_key
 }
 
@@ -251,7 +262,7 @@ fn Index.lowest_held(self, street_key: Str, first: HouseNumber, last: HouseNumbe
 
   // The ranges on one side are disjoint, so only the next one to end can hold the lowest house.
   side = first.side()
-  start = Place { street_key, is_even: side is :even, number: first }
+  start = Place.new(street_key, side, first)
   entry = try @by_end.iter().at_least(start).first()
   if entry.key.street_key != street_key or entry.key.side() != side { return none }
 
@@ -264,10 +275,4 @@ fn lower(a: Held?, b: Held?) -> Held? {
   if a is some(left) and b is some(right) and right.number < left.number { b } else { a else b }
 }
 
-fn end_of(range: Range, side: Side) -> Place {
-  Place { street_key: range.street.key, is_even: side is :even, number: range.last }
-}
-
-fn Place.side(self) -> Side {
-  if @is_even { :even } else { :odd }
-}
+fn end_of(range: Range, side: Side) -> Place { Place.new(range.street.key, side, range.last) }
