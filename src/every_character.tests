@@ -3,10 +3,8 @@
 import unicode
 import ./address { Address }
 import ./range_file { Refusal, load }
-import ./samples { characters, span }
+import ./samples { characters, key, key_if_street, span }
 import ./street { Street, longer_keys }
-
-fn key(name: Str) -> Text { Street.parse(name)?.key else "" }
 
 // The character alone, inside a word, where it could be an initial, and under an accent.
 fn names_with(text: Str) -> List<Text> {
@@ -14,7 +12,9 @@ fn names_with(text: Str) -> List<Text> {
 }
 
 fn same_streets(a: Str, b: Str) -> Bool {
-  a == b or names_with(a).map(name => key(name)) == names_with(b).map(name => key(name))
+  a == b
+    or names_with(a).map(name => key_if_street(name))
+      == names_with(b).map(name => key_if_street(name))
 }
 
 test "no character's encoding makes another street" {
@@ -38,15 +38,17 @@ test "no character's case makes another street" {
     // The added accent is put in its place first. In capitals ᾳ is ΑΙ, and an accent that came
     // after it would move to the second letter, which makes another word.
     for name in ["{char}", "Ma{char}n St", "N.{char}. 5th", unicode.nfd("{char}\u{301} St")] {
-      for other in in_other_cases(name) { expect (name, key(other)) == (name, key(name)) }
+      for other in in_other_cases(name) {
+        expect (name, key_if_street(other)) == (name, key_if_street(name))
+      }
     }
   }
 }
 
 test "ı and İ count as I, whatever comes after them" {
   for char in characters() {
-    expect key("ı{char} St") == key("I{char} St")
-    expect key("İ{char} St") == key("I{char} St")
+    expect key_if_street("ı{char} St") == key_if_street("I{char} St")
+    expect key_if_street("İ{char} St") == key_if_street("I{char} St")
   }
 }
 
@@ -92,7 +94,7 @@ test "units are cut off in the right place, whatever character is in the street 
   for char in characters().filter(char => not is_refused_control(char)) {
     name = "{char}Ma{char}n {char}St{char}"
     expect Address.parse("7 {name} Apt 3{char}")?.street.key
-      == Street.parse(if char == '#' { "{name} Apt 3#" } else { name })?.key
+      == key_if_street(if char == '#' { "{name} Apt 3#" } else { name })
   }
 }
 

@@ -4,15 +4,7 @@ import unicode
 import ./address { Address }
 import ./house_number { HouseNumber }
 import ./range_file { load }
-
-fn invisibles() -> List<Char> {
-  var all = List<Char>()
-  for code in 0..0x11_0000 {
-    if Char.of(u32(code)) is some(char) and unicode.is_default_ignorable(char) { all.push(char) }
-  }
-
-  all
-}
+import ./samples { characters_where }
 
 const common = "\u{ad}\u{34f}\u{200b}\u{200e}\u{2060}\u{3164}\u{fe0f}\u{feff}\u{e0041}"
 
@@ -94,7 +86,7 @@ fn between_all(text: Str, invisible: Char) -> Text {
 }
 
 test "every invisible character is ignored, in every place at once" {
-  for char in invisibles() {
+  for char in characters_where(unicode.is_default_ignorable) {
     expect house(between_all(" 12a  Main St ", char)) == house("12A Main St")
 
     var rows = copy town

@@ -3,6 +3,7 @@
 import unicode
 import server/scenarios { CommandResult, run_command, start_command, write_file }
 import ./command { expect_answers, expect_answers_from, not_an_address, town, unknown, with_tool }
+import ./samples { characters_where }
 
 // Answers and exit codes
 
@@ -119,15 +120,8 @@ test "a row that looks empty is skipped" with scenarios {
 // Tries every space and invisible character, and the first scripts and punctuation for contrast.
 test "a row or a line is skipped exactly when it's only spaces and invisible characters"
     with scenarios {
-  var blank = List<Text>(), visible = List<Text>()
-  for code in 0..0x11_0000 {
-    char = Char.of(u32(code)) else continue
-    if char.is_space() or unicode.is_default_ignorable(char) {
-      blank.push(" {char}")
-    } else if code < 0x2100 {
-      visible.push(" {char}")
-    }
-  }
+  blank = characters_where(cannot_be_seen)
+  visible = characters_where(char => Int(char) < 0x2100 and not cannot_be_seen(char))
 
   with_tool(() => {
     expect count_replies(blank) == (0, 0)
@@ -135,8 +129,11 @@ test "a row or a line is skipped exactly when it's only spaces and invisible cha
   })
 }
 
-// Gives each text to the command as a row and as a line, and counts its refusals and its answers.
-fn count_replies(texts: [Text]) -> (Int, Int) {
+fn cannot_be_seen(char: Char) -> Bool { char.is_space() or unicode.is_default_ignorable(char) }
+
+// Gives each character to the command as a row and as a line, and counts its refusals and answers.
+fn count_replies(chars: [Char]) -> (Int, Int) {
+  texts = chars.map(char => " {char}")
   rows = texts.map(text => "\"{text.replace("\"", "\"\"")}\"").join("\n")
   write_file("r.csv", "street,first,last,parity,route\n{rows}\n")
   replies = run_command("r.csv", input: texts.join("\n"))

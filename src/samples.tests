@@ -20,16 +20,30 @@ pub fn span(
   Range.new(street, number(first), number(last), parity, route)
 }
 
+// Returns the key of a name that has to be a street, by itself and in an address alike.
+pub fn key(name: Str) -> Text {
+  street = Street.parse(name) else panic("not a street")
+  expect at("1 {name}").street == street
+  street.key
+}
+
+// Returns none for a name that's refused. This is for tests that try names which may be.
+pub fn key_if_street(name: Str) -> Text? { Street.parse(name)?.key }
+
+// Returns all of Unicode's characters that pass a test, whether or not they're assigned.
+pub fn characters_where(is_wanted: fn(Char) -> Bool) -> List<Char> {
+  var found = List<Char>()
+  for code in 0..0x11_0000 {
+    if Char.of(u32(code)) is some(char) and is_wanted(char) { found.push(char) }
+  }
+
+  found
+}
+
 // Code points that are unassigned or for private use have no case and no decomposition, so only
 // those that are reserved for invisible characters are tried.
 pub fn characters() -> List<Char> {
-  var all = List<Char>()
-  for code in 0..0x11_0000 {
-    char = Char.of(u32(code)) else continue
-    if unicode.category(char).label is not "Cn" | "Co" or unicode.is_default_ignorable(char) {
-      all.push(char)
-    }
-  }
-
-  all
+  characters_where(char => {
+    unicode.category(char).label is not "Cn" | "Co" or unicode.is_default_ignorable(char)
+  })
 }

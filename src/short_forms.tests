@@ -1,7 +1,5 @@
-import ./samples { at }
+import ./samples { at, key }
 import ./street { longer_keys }
-
-fn key(name: Str) -> Text { at("1 {name}").street.key }
 
 // As the ticket gives them.
 const common_words = """

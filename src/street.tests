@@ -1,4 +1,4 @@
-fn key(name: Str) -> Text { Street.parse(name)?.key else panic("not a street") }
+import ./samples { key }
 
 test "case, spacing, punctuation and invisible characters don't make another street" {
   name = each("MAIN ST", "  main\tst ", "Main St.", "Main, St", "Main\u{a0}St", "Ma\u{200b}in St")

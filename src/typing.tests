@@ -1,8 +1,7 @@
 // Draws a street's words, writes them in any of the ways that people do, and expects the same words
 // to be read back. So one street is never taken for two, nor two for one.
 import unicode
-import ./samples { at }
-import ./street { Street }
+import ./samples { at, key_if_street }
 
 // `letters` is empty unless the word is made of the letters A to Z, and could be initials.
 table Word   | plain: Str | letters: Str {
@@ -68,8 +67,6 @@ const invisibles = "\u{ad}\u{34f}\u{200d}\u{202e}\u{fe0f}\u{e0041}"
 
 fn pick(chars: Str, position: u8) -> Char { chars.char_list()[Int(position) % chars.char_count()] }
 
-fn key(name: Str) -> Text? { Street.parse(name)?.key }
-
 test "case, encoding and invisible characters never make another street, in any mix" (
   drawn: List<(u8, u8?)>,
 ) {
@@ -80,10 +77,10 @@ test "case, encoding and invisible characters never make another street, in any 
     if invisible is some(which) { with_invisibles.push_char(pick(invisibles, which)) }
   }
 
-  expect key(with_invisibles) == key(name)
-  expect key(unicode.nfc(name)) == key(name)
-  expect key(unicode.nfd(name)) == key(name)
-  expect key(unicode.lower(name)) == key(name)
-  expect key(unicode.upper(unicode.nfd(name))) == key(name)
-  if key(name) is some(once) { expect key(once) == once }
+  expect key_if_street(with_invisibles) == key_if_street(name)
+  expect key_if_street(unicode.nfc(name)) == key_if_street(name)
+  expect key_if_street(unicode.nfd(name)) == key_if_street(name)
+  expect key_if_street(unicode.lower(name)) == key_if_street(name)
+  expect key_if_street(unicode.upper(unicode.nfd(name))) == key_if_street(name)
+  if key_if_street(name) is some(once) { expect key_if_street(once) == once }
 }
