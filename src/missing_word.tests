@@ -3,13 +3,7 @@
 import ./address { Address }
 import ./index { Answer, Index }
 import ./range { Parity, Range }
-import ./samples { at, span }
-
-// These are in README.md's order.
-const spellings = """
-  Alley Aly Avenue Av Ave Boulevard Blvd Circle Cir Court Ct Drive Dr Fort Ft Highway Hwy Lane Ln
-  Mount Mt Parkway Pkwy Place Pl Road Rd Square Sq Street Saint St Terrace Ter Trail Trl Way
-  """
+import ./samples { at, common_words, span }
 
 fn by_asking_again(index: Index, written: Str, units: Str) -> Answer {
   from index
@@ -18,7 +12,7 @@ fn by_asking_again(index: Index, written: Str, units: Str) -> Answer {
   tries: List<Address> = if index.has_street(address.street) {
     [address]
   } else {
-    spellings.words().map(word => at("{written} {word}{units}"))
+    common_words().map(word => at("{written} {word.spelling}{units}"))
   }
 
   if not tries.any(longer => index.has_street(longer.street)) { return :unknown_street }
@@ -101,16 +95,16 @@ test "every address in a small town gets the answer that asking again would give
 }
 
 test "any common word can be left off, in any of its spellings" {
-  for word in spellings.words() {
+  for word in common_words() {
     var index = Index.new()
-    index.add(span("1", "9", :odd, "C1", on: "Rocky {word}"))
-    expect index.look_up(at("5 Rocky")) == :route("C1", "Rocky {word}")
+    index.add(span("1", "9", :odd, "C1", on: "Rocky {word.spelling}"))
+    expect index.look_up(at("5 Rocky")) == :route("C1", "Rocky {word.spelling}")
     expect index.look_up(at("6 Rocky")) == :gap
   }
 }
 
 test "of any two streets that hold a house on one route, the earlier word's is named" {
-  words = spellings.words().list()
+  words = common_words().map(word => word.spelling)
   for i, earlier in words {
     for later in words[i + 1..] {
       var index = Index.new()

@@ -30,6 +30,25 @@ pub fn key(name: Str) -> Text {
 // Returns none for a name that's refused. This is for tests that try names which may be.
 pub fn key_if_street(name: Str) -> Text? { Street.parse(name)?.key }
 
+// The common words, in README.md's groups and order. They're written out here, and never taken from
+// short_forms.stet, so that a slip in its lists shows.
+const common_word_groups = """
+  Alley/Aly Avenue/Av/Ave Boulevard/Blvd Circle/Cir Court/Ct Drive/Dr Fort/Ft Highway/Hwy Lane/Ln
+  Mount/Mt Parkway/Pkwy Place/Pl Road/Rd Square/Sq Street/Saint/St Terrace/Ter Trail/Trl Way
+  """
+
+pub data CommonWord { spelling: Text, group: Text }
+
+// Returns each spelling of each common word, in order.
+pub fn common_words() -> List<CommonWord> {
+  var all = List<CommonWord>()
+  for group in common_word_groups.words() {
+    for spelling in group.split('/') { all.push(CommonWord { spelling, group }) }
+  }
+
+  all
+}
+
 // Returns all of Unicode's characters that pass a test, whether or not they're assigned.
 pub fn characters_where(is_wanted: fn(Char) -> Bool) -> List<Char> {
   var found = List<Char>()

@@ -1,35 +1,19 @@
-import ./samples { at, key }
+import ./samples { at, common_words, key }
 import ./street { longer_keys }
-
-// As the ticket gives them.
-const common_words = """
-  Alley/Aly Avenue/Av/Ave Boulevard/Blvd Circle/Cir Court/Ct Drive/Dr Fort/Ft Highway/Hwy Lane/Ln
-  Mount/Mt Parkway/Pkwy Place/Pl Road/Rd Square/Sq Street/Saint/St Terrace/Ter Trail/Trl Way
-  """
-
-// Each spelling, with its group.
-fn spellings() -> List<(Text, Text)> {
-  var all = List<(Text, Text)>()
-  for group in common_words.words() {
-    for spelling in group.split('/') { all.push((spelling, group)) }
-  }
-
-  all
-}
 
 test "two common words are one exactly when they're in the same group, wherever they stand" {
   pattern = each("_", "_ Paul", "Main _", "Old _ 12", "_ Oak _")
-  for (a, group_of_a) in spellings() {
-    for (b, group_of_b) in spellings() {
-      is_same = key(pattern.replace("_", a)) == key(pattern.replace("_", b))
-      expect (a, b, is_same) == (a, b, group_of_a == group_of_b)
+  for a in common_words() {
+    for b in common_words() {
+      is_same = key(pattern.replace("_", a.spelling)) == key(pattern.replace("_", b.spelling))
+      expect (a.spelling, b.spelling, is_same) == (a.spelling, b.spelling, a.group == b.group)
     }
   }
 }
 
 test "a name's longer keys are those that it has with each common word, and no others" {
   name = each("Main", "East", "E", "North Court", "Park Ave South", "North E", "M.L.", "Wood Lot")
-  expected = Set.of(spellings().map(((word, _)) => key("{name} {word}")))
+  expected = Set.of(common_words().map(word => key("{name} {word.spelling}")))
   expect longer_keys(at("1 {name}").street).sorted() == expected.keys().sorted()
 }
 
@@ -73,8 +57,8 @@ test "a direction at either end of a name is its short form, and no other direct
 
 test "a direction stays long inside a name, and where it may be the street's own" {
   pattern = each("Old _ Rd", "_", "_ *", "* _", "_ * NW", "_ * S.E.", "_ * West", "_ * E")
-  for (common, _) in spellings() {
-    name = pattern.replace("*", common)
+  for common in common_words() {
+    name = pattern.replace("*", common.spelling)
     for (long, short) in directions {
       expect key(name.replace("_", long)) != key(name.replace("_", short))
     }
