@@ -2,14 +2,9 @@
 import shlex
 import server/scenarios { CommandResult, run_command, write_file }
 import ./main
+import ./samples { file_of }
 
-pub const town = """
-  street,first,last,parity,route
-  Main St,1,99,odd,C1
-  Main St,2,12,even,C2
-  Main St,12A,98,even,C3
-
-  """
+pub const town = file_of(["Main St,1,99,odd,C1", "Main St,2,12,even,C2", "Main St,12A,98,even,C3"])
 
 pub const unknown = "no route (unknown street)"
 pub const several = "no route (more than one street fits)"
@@ -23,7 +18,7 @@ pub fn with_tool(scene: fn()) {
 // Loads these rows under the usual header, and expects each address to get its verdict. The command
 // has to report these refusals, and no others.
 pub fn expect_answers(rows: [Str], queries: [(Str, Str)], refusals: [Str] = []) {
-  expect_answers_from("street,first,last,parity,route\n{rows.join("\n")}\n", queries, refusals)
+  expect_answers_from(file_of(rows), queries, refusals)
 }
 
 // Does as `expect_answers` does, given the whole text of a file.

@@ -1,6 +1,7 @@
 // Which rows and files the command refuses, what it says of them, and what it still answers.
 import server/scenarios
 import ./command { expect_answers, expect_answers_from, expect_unusable, town, unknown }
+import ./samples { header }
 
 // Conflicts
 
@@ -58,23 +59,21 @@ test "a spreadsheet's export loads, with its padding, its quotes and its columns
 
 test "a repeated column gets the file refused" with scenarios {
   expect_unusable(
-    ["street,first,last,parity,route,Route", "Main St,1,9,odd,C1,C2"],
+    ["{header},Route", "Main St,1,9,odd,C1,C2"],
     "the first row has more than one column named route",
   )
 }
 
 test "a file holds one town, whatever its other columns say" with scenarios {
   expect_answers_from(
-    "zip,street,first,last,parity,route\n1,Elm St,1,9,odd,C1\n2,Elm St,1,9,odd,C2\n",
+    "zip,{header}\n1,Elm St,1,9,odd,C1\n2,Elm St,1,9,odd,C2\n",
     [("1 Elm St", "route C1")],
     ["line 3 is refused: 1 Elm St is already in 1-9 odd on Elm St (route C1), from line 2"],
   )
 }
 
 test "a file that's cut short in its last route still loads" with scenarios {
-  expect_answers_from("street,first,last,parity,route\nElm St,1,9,odd,C00", [
-    ("7 Elm St", "route C00"),
-  ])
+  expect_answers_from("{header}\nElm St,1,9,odd,C00", [("7 Elm St", "route C00")])
 }
 
 // Quotes that run on
@@ -89,7 +88,7 @@ test "ditto marks get their rows refused, and the other rows load" with scenario
 
 test "ditto marks in a column of notes get their rows refused" with scenarios {
   lines = [
-    "street,first,last,parity,route,\"carrier notes\"",
+    "{header},\"carrier notes\"",
     "Main St,1,99,odd,C1,\"dog, at gate\"",
     "Elm St,1,9,odd,C2,\"",
     "Oak St,1,9,odd,C3,",
@@ -122,7 +121,7 @@ test "a row that runs on is refused for that first, unless it's blank" with scen
 test "a header that a spreadsheet has wrapped gets the file refused" with scenarios {
   expect_unusable(
     [
-      "street,first,last,parity,route,\"carrier",
+      "{header},\"carrier",
       "notes\"",
       "Main St,1,99,odd,C1,\"dog, at gate\"",
       "Elm St,1,9,odd,C2,\"",
@@ -136,12 +135,7 @@ test "a header that a spreadsheet has wrapped gets the file refused" with scenar
 
 test "a stray quote in the header gets the file refused" with scenarios {
   expect_unusable(
-    [
-      "street,first,last,parity,route,\"note",
-      "Main St,1,9,odd,C1,",
-      "Main St,2,8,even,C2,\"",
-      "Elm St,1,9,odd,C3,",
-    ],
+    ["{header},\"note", "Main St,1,9,odd,C1,", "Main St,2,8,even,C2,\"", "Elm St,1,9,odd,C3,"],
     "line 1: a quoted cell in the first row runs on to line 3",
   )
 }
@@ -206,7 +200,7 @@ test "a ditto mark is no route, though it may be a note" with scenarios {
   lines = [
     "\"",
     "\",,",
-    "street,first,last,parity,route,note",
+    "{header},note",
     "Elm St,1,9,odd,\"\"\"\",",
     "Elm St,1,9,odd,”,",
     "Elm St,1,9,odd,C-2,\"\"\"\"",

@@ -1,7 +1,7 @@
 // Draws a file a line at a time, with ditto marks in any of its cells, and asks what became of each
 // line. It knows nothing of how CSV pairs quotes, so it sees the file as the person who typed it.
 import ./range_file { Loaded, load }
-import ./samples { at }
+import ./samples { at, header }
 
 type Column = Int where 0 <= it < 6
 type Dittos = List<Column> where it.size <= 2
@@ -46,7 +46,7 @@ test "each line is one loaded range, or is named by one refusal" (
   drawn: List<Dittos>,
   has_crlf: Bool,
 ) {
-  var lines: List<Text> = ["street,first,last,parity,route,note"]
+  var lines: List<Text> = ["{header},note"]
   add_typed_lines(edit lines, drawn)
 
   loaded = load(lines.join(if has_crlf { "\r\n" } else { "\n" }))
@@ -60,9 +60,9 @@ test "ditto marks in the header get the whole file refused, or leave every line 
 ) {
   var lines: List<Text> = blanks_above.map(has_cells => if has_cells { ",," } else { "" })
   header_line = lines.size + 1
-  var header: List<Text> = ["street", "first", "last", "parity", "route", "note"]
-  for column in in_header { header[column] = "\"" }
-  lines.push(header.join(","))
+  var names: List<Text> = "{header},note".split(',').map(name => copy name)
+  for column in in_header { names[column] = "\"" }
+  lines.push(names.join(","))
   add_typed_lines(edit lines, drawn)
 
   // A mark's partner is the next one. The header ends with the first line that leaves none open.

@@ -3,7 +3,7 @@
 import unicode
 import ./address { Address }
 import ./range_file { Refusal, load }
-import ./samples { characters, key, key_if_street, span }
+import ./samples { characters, header, key, key_if_street, quoted, span }
 import ./street { Street, longer_keys }
 
 // The character alone, inside a word, where it could be an initial, and under an accent.
@@ -76,13 +76,13 @@ test "every kind of space ends an address's number, and is trimmed from an addre
     address = Address.parse("{s}12A{s}{s}Main St{s}") else panic("not an address")
     expect "{address}" == "12A Main St"
 
-    header = ["street", "first", "last", "parity", "route"].map(cell => "\"{s}{cell}{s}\"")
-    row = ["Main St", "1", "9", "odd", "C1"].map(cell => "\"{s}{cell}{s}\"")
-    text = "{header.join(",")}\n{row.join(",")}"
+    names = header.split(',').map(name => quoted("{s}{name}{s}"))
+    row = ["Main St", "1", "9", "odd", "C1"].map(cell => quoted("{s}{cell}{s}"))
+    text = "{names.join(",")}\n{row.join(",")}"
     if s == '\n' {
       // Neither the header nor a row may take several lines.
       expect load(text) fails :header_runs_on(1, 11)
-      expect load("street,first,last,parity,route\n{row.join(",")}").refused
+      expect load("{header}\n{row.join(",")}").refused
         == [Refusal { line: 2, reason: :runs_on(12) }]
     } else {
       expect load(text).index.ranges == [span("1", "9", :odd, "C1")]

@@ -4,7 +4,7 @@ import unicode
 import ./address { Address }
 import ./house_number { HouseNumber }
 import ./range_file { load }
-import ./samples { characters_where }
+import ./samples { characters_where, header }
 
 const common = "\u{ad}\u{34f}\u{200b}\u{200e}\u{2060}\u{3164}\u{fe0f}\u{feff}\u{e0041}"
 
@@ -101,7 +101,7 @@ test "every invisible character is ignored, in every place at once" {
 }
 
 test "a column is repeated even if an invisible character tells the two apart" {
-  expect load("street,first,last,parity,route,ro\u{200b}ute\n") fails :repeated_column("route")
+  expect load("{header},ro\u{200b}ute\n") fails :repeated_column("route")
 }
 
 test "names, routes and bad cells keep their invisible characters" {
@@ -109,7 +109,7 @@ test "names, routes and bad cells keep their invisible characters" {
     == "\u{200b}Ma\u{ad}in St \u{200b}"
 
   loaded = load("""
-    street,first,last,parity,route
+    {header}
     Ma\u{ad}in St,1,9,odd,C\u{200b}1
     Elm St,1\u{200b}AB,9,odd,C2
     Elm St,1,9,bo\u{200b}th,C3

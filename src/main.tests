@@ -3,7 +3,7 @@
 import unicode
 import server/scenarios { CommandResult, run_command, start_command, write_file }
 import ./command { expect_answers, expect_answers_from, not_an_address, town, unknown, with_tool }
-import ./samples { characters_where }
+import ./samples { characters_where, file_of, header, quoted }
 
 // Answers and exit codes
 
@@ -134,8 +134,8 @@ fn cannot_be_seen(char: Char) -> Bool { char.is_space() or unicode.is_default_ig
 // Gives each character to the command as a row and as a line, and counts its refusals and answers.
 fn count_replies(chars: [Char]) -> (Int, Int) {
   texts = chars.map(char => " {char}")
-  rows = texts.map(text => "\"{text.replace("\"", "\"\"")}\"").join("\n")
-  write_file("r.csv", "street,first,last,parity,route\n{rows}\n")
+  rows = texts.map(text => quoted(text)).join("\n")
+  write_file("r.csv", file_of([rows]))
   replies = run_command("r.csv", input: texts.join("\n"))
   (replies.stderr.lines().size, replies.stdout.lines().size)
 }
@@ -157,7 +157,7 @@ test "a list of addresses isn't taken for one that has no route" with scenarios 
 test "a line ends at LF or CR LF, in a file and on standard input, and never at a lone CR"
     with scenarios {
   lines = [
-    "street,first,last,parity,route,note",
+    "{header},note",
     "Main St,1,9,odd,C1,",
     "Elm St,1,9,odd,C2,\"see",
     "above\"",

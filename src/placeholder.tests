@@ -1,16 +1,16 @@
 // A street or a route in a file has to name something. These tests put other things in those cells,
 // and ask what became of the row.
 import ./range_file { load }
-import ./samples { characters, span }
+import ./samples { characters, header, quoted, span }
 import ./street { Street }
 
 type Column = street | route
 
 // Returns the reason that a row is refused with if it has this text in one cell, or "loads".
 fn outcome(column: Column, text: Str) -> Text {
-  cell = "\"{text.replace("\"", "\"\"")}\""
+  cell = quoted(text)
   row = if column == :street { "{cell},1,9,odd,C1" } else { "Main St,1,9,odd,{cell}" }
-  loaded = load("street,first,last,parity,route\n{row}")
+  loaded = load("{header}\n{row}")
   refusal = loaded.refused.first() else return "loads"
   expect loaded.index.ranges.is_empty()
   "{refusal}".trim_prefix("line 2 is refused: ")

@@ -1,11 +1,11 @@
-import ./samples { at, span }
+import ./samples { at, header, span }
 
-const header = "street,first,last,parity,route\n"
-
-fn refusals(rows: Str) -> List<Text> { load(header + rows).refused.map(refusal => "{refusal}") }
+fn refusals(rows: Str) -> List<Text> {
+  load("{header}\n{rows}").refused.map(refusal => "{refusal}")
+}
 
 test "each row becomes a range" {
-  loaded = load(header + "Main St,1,99,odd,C1\nElm St,2a,12B,mixed,C2")
+  loaded = load("{header}\nMain St,1,99,odd,C1\nElm St,2a,12B,mixed,C2")
   expect loaded.refused.is_empty()
   expect loaded.index.ranges
     == [span("1", "99", :odd, "C1"), span("2A", "12B", :mixed, "C2", on: "Elm St")]
@@ -26,7 +26,7 @@ test "a conflict names both lines, and the rows after it still load" {
     "line 5 is refused: 9 main st is already in 1-9 odd on Main St (route C1), from line 4",
   ]
 
-  index = load(header + rows).index
+  index = load("{header}\n{rows}").index
   expect index.route_for(at("9 Main St")) == "C1"
   expect index.route_for(at("11 Main St")) is none
   expect index.route_for(at("12 Main St")) == "C3"
@@ -102,15 +102,15 @@ test "a unit is reported after a street's other faults, and before any other cel
 }
 
 test "a control character in an ignored column does no harm" {
-  expect load("street,first,last,parity,route,note\nMain St,1,9,odd,C1,\u{0}").index.ranges
+  expect load("{header},note\nMain St,1,9,odd,C1,\u{0}").index.ranges
     == [span("1", "9", :odd, "C1")]
 }
 
 test "a file without its columns, or with broken quoting, is refused whole" {
   expect load(each("", "Main St,1,9,odd,C1\n")) fails :missing_column("street")
   expect load("street,first,last,parity\n") fails :missing_column("route")
-  expect load("street,first,last,parity,route,Route\n") fails :repeated_column("route")
-  expect load(header + "\"Main St,1,9,odd,C1\nElm St,1,9,odd,C2\n") fails :not_csv(_)
+  expect load("{header},Route\n") fails :repeated_column("route")
+  expect load("{header}\n\"Main St,1,9,odd,C1\nElm St,1,9,odd,C2\n") fails :not_csv(_)
 }
 
 fn complaint(text: Str) -> Text {
@@ -119,20 +119,20 @@ fn complaint(text: Str) -> Text {
 }
 
 test "a file that's refused whole says where its fault is" {
-  expect complaint("street,first,last,parity,route,ROUTE\n")
-    == "the first row has more than one column named route"
-  expect complaint(header + "Main St,1,9,odd,C1\n\n\"Elm\" St,1,9,odd,C2\n").starts_with("line 4: ")
+  expect complaint("{header},ROUTE\n") == "the first row has more than one column named route"
+  expect complaint("{header}\nMain St,1,9,odd,C1\n\n\"Elm\" St,1,9,odd,C2\n")
+    .starts_with("line 4: ")
 }
 
 test "a header that runs on is reported before its columns, and before any fault lower down" {
-  columns = each("street,first,last,parity,route", "street", "route,route")
+  columns = each(header, "street", "route,route")
   below = each("", "Main St,x,9,odd,C1,", "\"Elm\" St,1,9,odd,C2,", "\"Elm St")
   expect complaint("{columns},\"a\nnote\"\n{below}")
     == "line 1: a quoted cell in the first row runs on to line 2"
 }
 
 test "a header whose own quoting is broken has no last line, so it's refused for the quoting" {
-  stray = "street,first,last,parity,route,\"note\nMain St,1,9,odd,C1,\n"
+  stray = "{header},\"note\nMain St,1,9,odd,C1,\n"
   expect complaint(stray) == "line 1: a quote isn't closed"
   expect complaint(stray + "\"Elm St\",1,9,odd,C2,\n")
     == "line 3: there's text after a cell's closing quote"
@@ -141,7 +141,7 @@ test "a header whose own quoting is broken has no last line, so it's refused for
 type Digit = Int where 0 <= it <= 9
 
 test "every row is either accepted or reported" (rows: List<(Digit, Digit, Parity, Bool)>) {
-  var text = copy header
+  var text = "{header}\n"
   for (first, last, parity, has_route) in rows {
     text.add("Main St,{first},{last},{parity.name},{if has_route { "C1" } else { "" }}\n")
   }
@@ -152,7 +152,7 @@ test "every row is either accepted or reported" (rows: List<(Digit, Digit, Parit
 
 test "a damaged file loads or is refused, and never panics" (position: u16, new_byte: u8?) {
   var bytes =
-    concat([header, "Main St,1,9A,odd,C1\n\"Elm, St\",2,8,mixed,C2\nMain St,9,9,odd,C3\n"])
+    concat(["{header}\nMain St,1,9A,odd,C1\n\"Elm, St\",2,8,mixed,C2\nMain St,9,9,odd,C3\n"])
   at_byte = Int(position) % bytes.size
   if new_byte is some(byte) { bytes[at_byte] = byte } else { bytes.truncate(at_byte) }
   loaded = load(bytes.utf8_lossy()) catch _ { return }

@@ -30,6 +30,14 @@ pub fn key(name: Str) -> Text {
 // Returns none for a name that's refused. This is for tests that try names which may be.
 pub fn key_if_street(name: Str) -> Text? { Street.parse(name)?.key }
 
+pub const header = "street,first,last,parity,route"
+
+// Returns a CSV text that has these rows under the usual header.
+pub fn file_of(rows: [Str]) -> Text { "{header}\n{rows.join("\n")}\n" }
+
+// Returns a text as one CSV cell, whatever quotes, commas or line breaks it has.
+pub fn quoted(text: Str) -> Text { "\"{text.replace("\"", "\"\"")}\"" }
+
 // The common words, in README.md's groups and order. They're written out here, and never taken from
 // short_forms.stet, so that a slip in its lists shows.
 const common_word_groups = """

@@ -3,9 +3,11 @@
 # The ranges come in descending order, which is the worst for a sorted structure.
 set -eu
 
+header=street,first,last,parity,route
+
 check() {
-  awk -v streets="$1" -v blocks="$2" 'BEGIN {
-    print "street,first,last,parity,route" > "ranges.csv"
+  awk -v header="$header" -v streets="$1" -v blocks="$2" 'BEGIN {
+    print header > "ranges.csv"
     for (s = streets; s > 0; s--) for (b = blocks; b > 0; b--) {
       printf "Road %d,%d00,%d49,odd,O%d-%d\n", s, b, b, s, b > "ranges.csv"
       printf "Road %d,%d00,%d49,even,E%d-%d\n", s, b, b, s, b > "ranges.csv"
@@ -24,8 +26,8 @@ check 25000 20
 check 1 500000
 
 # Addresses that leave off their common word, among many streets whose names begin with theirs.
-awk 'BEGIN {
-  print "street,first,last,parity,route" > "ranges.csv"
+awk -v header="$header" 'BEGIN {
+  print header > "ranges.csv"
   for (s = 100000; s > 0; s--) {
     printf "N Elm %d Aly,1,99,odd,A%d\nN Elm %d Way,51,149,odd,W%d\n", s, s, s, s > "ranges.csv"
     printf "1 North Elm %d: route A%d (taken as N Elm %d Aly)\n", s, s, s
@@ -39,8 +41,8 @@ cut -d: -f1 expected | "$PROGRAM" ranges.csv > out
 cmp expected out
 
 # A flood of refusals is reported in full, each with its own line and the line that it clashes with.
-awk 'BEGIN {
-  print "street,first,last,parity,route" > "clashes.csv"
+awk -v header="$header" 'BEGIN {
+  print header > "clashes.csv"
   for (n = 1; n <= 100000; n++) {
     printf "Main St,%d,%d,mixed,C1\nMain St,%d,%d,mixed,C2\n", n, n, n, n > "clashes.csv"
     printf "routes: clashes.csv: line %d is refused: %d Main St is already in ", 2 * n + 1, n
@@ -56,7 +58,7 @@ echo '100000 Main St: route C1' | cmp - out
 
 # Names have no limit on length, so a million units have to be set aside without reading the rest of
 # the address again for each.
-printf 'street,first,last,parity,route\nN Main St,1,9,odd,C1\n' > one.csv
+printf '%s\n' "$header" 'N Main St,1,9,odd,C1' > one.csv
 awk 'BEGIN {
   printf "7 North Main Street"
   for (n = 1; n <= 500000; n++) printf ", Apt %d#B", n

@@ -3,6 +3,8 @@ import routes {
   Address, Answer, BadFile, Conflict, HouseNumber, Index, InvalidRange, Parity, Range, Street,
 }
 
+const header = "street,first,last,parity,route"
+
 fn main_st(first: Str, last: Str, parity: Parity, route: Str) -> Range {
   street = Street.parse("Main St") else panic("not a street")
   low = HouseNumber.parse(first) else panic("not a house number")
@@ -24,10 +26,10 @@ test "a user can build an index, look up an address and read a conflict" {
 }
 
 test "a user can load a file, and tell why a row or a file was refused" {
-  loaded: routes.Loaded = routes.load("street,first,last,parity,route\nMain St,1,9,both,C1\n")
+  loaded: routes.Loaded = routes.load("{header}\nMain St,1,9,both,C1\n")
   expect loaded.index.ranges.is_empty()
   expect loaded.refused == [routes.Refusal { line: 2, reason: routes.Reason.bad_parity("both") }]
-  expect routes.load("street,first,last,parity,route\nMain St,1,9,odd,#N/A\n").refused[0].reason
+  expect routes.load("{header}\nMain St,1,9,odd,#N/A\n").refused[0].reason
     == :placeholder_route(routes.Placeholder.spreadsheet_error)
   expect routes.load("") fails BadFile.missing_column("street")
 }
@@ -42,7 +44,7 @@ test "a user can tell an unknown street from a gap" {
 }
 
 test "a user can look up an address that leaves off its common word" {
-  rows = "street,first,last,parity,route\nLake St,1,99,odd,C1\nLake Ave,51,149,odd,C2\n"
+  rows = "{header}\nLake St,1,99,odd,C1\nLake Ave,51,149,odd,C2\n"
   index = routes.load(rows).index
   (written, expected) = each(
     ("7 Lake, Apt 3", Answer.route("C1", taken_as: "Lake St")),
