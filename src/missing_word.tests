@@ -1,5 +1,5 @@
-// Compares `look_up` with a sorter who does what the ticket describes: writes each spelling of each
-// common word into the address, and asks again.
+// Compares `look_up` with a sorter who follows README.md's rule for an address that leaves off St
+// or Ave, by writing each spelling of each common word into the address, and asking again.
 import ./address { Address }
 import ./index { Answer, Index }
 import ./range { Parity, Range }

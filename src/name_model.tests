@@ -1,5 +1,6 @@
-// Compares the reading of names and addresses with a model that's written from the ticket's words.
-// The model works on a list of the words that were meant, and never reads the text that they make.
+// Compares the reading of names and addresses with a model of the rules in README.md and NOTES.md
+// for common words, directions and units. The model works on a list of the words that were meant,
+// and never reads the text that they make.
 import ./samples { at }
 import ./street { Street, longer_keys }
 

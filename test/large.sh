@@ -1,10 +1,13 @@
 #!/bin/sh
-# Loads many ranges and looks up an address in each, first across many streets and then on one.
-# The ranges come in descending order, which is the worst for a sorted structure.
+# Runs the built program, $PROGRAM, on four kinds of large input, and checks all that it prints: a
+# million ranges, half a million addresses that leave off their common word, a hundred thousand
+# refused rows, and one address with a million units.
 set -eu
 
 header=street,first,last,parity,route
 
+# Loads many ranges and looks up an address in each, first across many streets and then on one.
+# The ranges come in descending order, which is the worst for a sorted structure.
 check() {
   awk -v header="$header" -v streets="$1" -v blocks="$2" 'BEGIN {
     print header > "ranges.csv"
