@@ -1,4 +1,5 @@
-// Uses the library directly: splits a block between two carriers, and tries to add a third.
+// Uses the library directly: splits a block between two carriers, tries to add a third, and looks
+// up an address as the command does.
 import routes { Address, HouseNumber, Index, Range, Street }
 
 fn main() {
@@ -14,5 +15,12 @@ fn main() {
   }
 
   address = Address.parse("12A main st") else panic("not an address")
-  Console.print(index.route_for(address) else "no route")
+  match index.look_up(address) {
+    :route(route, none) => Console.print(route)
+    // "12A main" would be answered here, as "C002 (taken as Main St)".
+    :route(route, some(name)) => Console.print("{route} (taken as {name})")
+    :gap => Console.print("no route")
+    :unknown_street => Console.print("no route (unknown street)")
+    :ambiguous => Console.print("no route (more than one street fits)")
+  }
 }

@@ -1,5 +1,5 @@
 #!/bin/sh
-# Adds the library to a new project, as its users do, and runs a program there.
+# Adds the library to a new project, as its users do, and runs a program and the demo there.
 set -eu
 
 library=$(cd "$(dirname "$0")/.." && pwd)
@@ -20,3 +20,10 @@ END
 
 stet run src/main.stet > out
 echo C2 | diff - out
+
+sed 's|^import routes|import post/routes|' "$library/examples/demo.stet" > src/main.stet
+stet run src/main.stet > out
+diff - out <<'END'
+refused: 1 Main St is already in 1-99 odd on Main St (route C001)
+C002
+END
