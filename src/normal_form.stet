@@ -21,6 +21,7 @@ fn clean(name: Str) -> Text {
     invariant cleaned.bytes + cleaned_form(_rest) == cleaned_form(name)
 
     match char {
+      _ if is_word_break(char) => cleaned.push(' ')
       '‘' | '’' | '‛' | '′' | '＇' | 'ʼ' | 'ʻ' | '`' | '´' => cleaned.push('\'')
       // Unicode takes these for other ways to write ` and ´, and the last for ʼ and then n.
       '\u{1fef}' | '\u{1ffd}' => cleaned.push('\'')
@@ -28,7 +29,6 @@ fn clean(name: Str) -> Text {
       // These are the other hyphens, the dashes and the minus sign.
       '\u{2010}'..='\u{2015}' | '\u{2212}' | '\u{ff0d}' => cleaned.push('-')
       'ı' => cleaned.push('i')  // Both are I in capitals.
-      _ if is_word_break(char) => cleaned.push(' ')
       else => if not unicode.is_default_ignorable(char) { cleaned.push_char(char) }
     }
   }
