@@ -35,7 +35,7 @@ test "of several conflicts, the one with the lowest address is named" {
   expect index.add(span("9", "99", :mixed)) fails Conflict { position: 0, .. }
 }
 
-test "an overlap is refused on the same route, and under another spelling of the street" {
+test "an overlap is refused on the same route, and however its street is typed" {
   var index = index_of([span("1", "9", :odd, "C1")])
   expect index.add(span("1", "9", :odd, "C1")) fails Conflict { .. }
   expect index.add(span("3", "5", :odd, "C2", on: "main  st.")) fails Conflict { .. }
