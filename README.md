@@ -165,8 +165,8 @@ the word in would. So is the order in which the common words are tried.
   with common words and directions shortened. It's also proved that "East St" is never "E St".
 
 For names outside ASCII, reading the words is only tested, including their case and their accents.
-So are which words make a unit, and ignoring invisible characters outside a street's name. The tests
-try every character that Unicode has assigned, other than for private use.
+Those tests try every character that Unicode has assigned, other than for private use. It's also only
+tested which words make a unit, and that invisible characters are ignored outside a street's name.
 
 ### Files and the command
 - When a file loads, it's proved that its ranges and its refusals add up to the number of its rows,
@@ -174,7 +174,7 @@ try every character that Unicode has assigned, other than for private use.
   and route that loads is proved to have a character that Unicode calls a letter or a digit.
 - If the command's lookups end without an error, it's proved to have logged as many messages as there
   are refused rows, printed as many lines as there are addresses on its command line, if it has any,
-  and had all of its output accepted by the system. No answer has a line feed or a carriage return.
+  and had all of its answers accepted by the system. No answer has a line feed or a carriage return.
 - When the command words an answer as a route, it's proved that a range holds that house on that
   route, and that the words say "taken as" if the range is on another street than the one written.
   It says "unknown street" exactly when no range is on the street, as written or with a word added.
