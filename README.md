@@ -95,6 +95,8 @@ caught. Write each street the same way throughout the file.
   Lot Unit 3" to find that street. Likewise "5 W FL 50" is floor 50 on "W", and may be taken as W St.
 - Only one word is added, only at the end, and none is dropped or swapped. So "9 K NW" doesn't find K
   St NW, "5 Main" doesn't find N Main St, and "5 Main Ave" doesn't find Main St.
+- A word is added even to a name that already ends in one. So if Oak St Ct is loaded and Oak St isn't,
+  "5 Oak St" may be taken as Oak St Ct.
 
 **A file has limits too.**
 - A file holds one town. A column of towns or zip codes is ignored like any other, so two towns' Main
